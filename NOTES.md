@@ -1,0 +1,21 @@
+# Notes
+
+## Open questions about the spec
+- **What is a whole-number position for a slanting fence?** We take it to be any line of that
+  direction through a point with whole coordinates. Such a line is `ax + by = k` for a whole `k`,
+  where `a` and `b` have no common factor. The fence's ends needn't be whole.
+- **Is a shortage an area, or a part of the grower's share?** We take it to be an area, so 10 square
+  metres count the same against a sixth as against a half.
+- **How much frontage is required?** The growers say, with one length for all. A share's stretches
+  of road are added up. If they give no length, any will do, but a single point never does.
+- **How far may a fence move to make a division valid?** One whole-number step from where it would
+  be exact. Further away a valid division may exist, but it isn't the one that was agreed.
+
+## Rules that must always hold
+1. No land is lost or counted twice: the growers' areas add up exactly to the field's.
+2. My share is one piece of land. Two parts that only meet at a point are two pieces.
+3. My share has the required road frontage.
+4. The fences are parallel, run in a direction that we listed, and stand on whole-number positions.
+5. The area and the surplus or shortage printed for me are exactly what the printed fences give me.
+6. No valid division that was tried has a smaller worst shortage than the one printed, and we're
+   only told that there's none if every one that was tried was rejected.
