@@ -1,0 +1,29 @@
+// A direction for the fences, and the numbering of the lines that run that way.
+import big { Integer }
+import ./field { Point }
+import ./fraction { divide_down }
+
+// The line at position k is `normal.x * x + normal.y * y = k`. The normal's parts have no common
+// factor, so the lines at whole positions are just those that pass through a whole point. It points
+// east, or else due north, so a direction equals its opposite and its multiples.
+pub type Direction { pub readonly normal: Point }
+
+pub Direction is Equal
+
+// Returns none for a step that goes nowhere.
+pub fn Direction.along(step: Point) -> Direction? {
+  common = step.x.magnitude.gcd(step.y.magnitude).to_integer()
+  if common.is_zero() { return none }
+
+  (x, y) = (divide_down(step.y, common), divide_down(step.x, common).neg())
+  is_backwards = x.sign() < 0 or (x.is_zero() and y.sign() < 0)
+  Direction { normal: if is_backwards { Point { x: x.neg(), y: y.neg() } } else { Point { x, y } } }
+}
+
+// Turns the plane so that the fences are upright: the new x is the position of the line through
+// `point`, and the new y grows along that line. Areas grow by `area_scale`.
+pub fn Direction.turn(self, point: Point) -> Point {
+  Point { x: @normal.dot(point), y: @normal.cross(point) }
+}
+
+pub fn Direction.area_scale(self) -> Integer { @normal.dot(@normal) }

@@ -1,0 +1,86 @@
+// A fence that moves across the field in one direction. In this module the field has been turned
+// by `Direction.turn`, so the fence is upright and its position is its x.
+import big { Integer }
+import ./direction { Direction }
+import ./field { Edge, Field, Point }
+import ./fraction { Fraction, at_most }
+
+// An edge, with its ends in order of x, and then of y.
+type Span {
+  low: Point,
+  high: Point,
+  is_forward: Bool,  // The boundary runs from `low` to `high`, so the land is above, or behind.
+}
+
+fn Span.new(edge: Edge, direction: Direction) -> Span {
+  (from, to) = (direction.turn(edge.from), direction.turn(edge.to))
+  step = to.minus(from)
+  is_forward = step.x.sign() > 0 or (step.x.is_zero() and step.y.sign() > 0)
+  (low, high) = if is_forward { (from, to) } else { (to, from) }
+  Span { low, high, is_forward }
+}
+
+fn Span.width(self) -> Integer { @high.x.sub(@low.x) }
+
+// The span mustn't be upright.
+fn Span.height_at(self, position: Integer) -> Fraction {
+  weighted = @low.y.mul(@high.x.sub(position)).add(@high.y.mul(position.sub(@low.x)))
+  Fraction.whole(weighted).over(@width())
+}
+
+// Twice the area between the x axis and the part of the span that's behind `position`.
+fn Span.doubled_area_behind(self, position: Integer) -> Fraction {
+  if position.compare(@high.x) >= 0 { return Fraction.whole(@low.y.add(@high.y).mul(@width())) }
+  @height_at(position).add(Fraction.whole(@low.y)).times(position.sub(@low.x))
+}
+
+pub type Sweep {
+  pub readonly direction: Direction,
+  pub readonly first: Integer,  // The position where the fence first touches the field.
+  pub readonly last: Integer,   // The position where it leaves.
+  spans: List<Span>,
+}
+
+pub fn Sweep.new(field: Field, direction: Direction) -> Sweep {
+  spans = field.edges.map(edge => Span(edge, direction))
+  var first = spans[0].low.x, last = spans[0].high.x
+  for span in spans {
+    if span.low.x.compare(first) < 0 { first = span.low.x }
+    if span.high.x.compare(last) > 0 { last = span.high.x }
+  }
+
+  Sweep { direction, first, last, spans }
+}
+
+// The area of the field on the side of the fence that has the lower positions.
+pub fn Sweep.area_behind(self, position: Integer) -> Fraction {
+  // The whole terms are kept apart, so that they aren't each multiplied by a long denominator.
+  var passed = Fraction.of(0), crossed = Fraction.of(0)
+  for span in @spans {
+    if position.compare(span.low.x) <= 0 { continue }
+    under = span.doubled_area_behind(position)
+    edit sum = if position.compare(span.high.x) >= 0 { passed } else { crossed }
+    sum = if span.is_forward { sum.sub(under) } else { sum.add(under) }
+  }
+
+  passed.add(crossed).over(@direction.area_scale().mul_int(2))
+}
+
+// Returns the whole positions that are at most one step from where the fence would have exactly
+// `area` behind it. That has to be some of the field, and not all.
+pub fn Sweep.positions_near(self, area: Fraction) -> List<Integer> {
+  reached = @first_position_with(area)
+  var positions: List<Integer> = [reached.sub_int(1), reached]
+  if @area_behind(reached).equals(area) { positions.push(reached.add_int(1)) }
+  positions
+}
+
+fn Sweep.first_position_with(self, area: Fraction) -> Integer {
+  var short = @first, enough = @last
+  while short.add_int(1).compare(enough) < 0 {
+    middle = short.add(enough).shr(1)
+    if @area_behind(middle).is_below(area) { short = middle } else { enough = middle }
+  }
+
+  enough
+}
