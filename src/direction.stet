@@ -1,7 +1,7 @@
 // A direction for the fences, and the numbering of the lines that run that way.
 import big { Integer }
 import ./field { Point }
-import ./fraction { divide_down }
+import ./fraction { Fraction, divide_down }
 
 // The line at position k is `normal.x * x + normal.y * y = k`. The normal's parts have no common
 // factor, so the lines at whole positions are just those that pass through a whole point. It points
@@ -27,3 +27,15 @@ pub fn Direction.turn(self, point: Point) -> Point {
 }
 
 pub fn Direction.area_scale(self) -> Integer { @normal.dot(@normal) }
+
+// A point whose coordinates needn't be whole, such as the end of a fence.
+pub data Spot { x: Fraction, y: Fraction }
+
+// Undoes `turn`.
+pub fn Direction.turn_back(self, position: Integer, height: Fraction) -> Spot {
+  across = Fraction.whole(position)
+  Spot {
+    x: across.times(@normal.x).sub(height.times(@normal.y)).over(@area_scale()),
+    y: across.times(@normal.y).add(height.times(@normal.x)).over(@area_scale()),
+  }
+}

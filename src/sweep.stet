@@ -1,7 +1,7 @@
 // A fence that moves across the field in one direction. In this module the field has been turned
 // by `Direction.turn`, so the fence is upright and its position is its x.
 import big { Integer }
-import ./direction { Direction }
+import ./direction { Direction, Spot }
 import ./field { Edge, Field, Point }
 import ./fraction { Fraction, at_most }
 
@@ -83,4 +83,53 @@ fn Sweep.first_position_with(self, area: Fraction) -> Integer {
   }
 
   enough
+}
+
+// A piece of fence that runs through the field from boundary to boundary, touching it nowhere else.
+pub data Stretch { from: Spot, to: Spot }
+
+// The parts of the line at `position` that have land on both sides. Where the line runs along an
+// edge it needs no fence, and where it touches a corner one stretch ends and the next begins.
+pub fn Sweep.stretches_at(self, position: Integer) -> List<Stretch> {
+  behind = @land_beside(position, :behind)
+  ahead = @land_beside(position, :ahead)
+
+  var stretches = List<Stretch>(), i = 0, j = 0
+  while i < behind.size and j < ahead.size {
+    (one, other) = (behind[i], ahead[j])
+    ends_first = one.high.is_below(other.high)
+    low = if one.low.is_below(other.low) { other.low } else { one.low }
+    high = if ends_first { one.high } else { other.high }
+    if low.is_below(high) {
+      stretches.push(Stretch {
+        from: @direction.turn_back(position, low),
+        to: @direction.turn_back(position, high),
+      })
+    }
+
+    if ends_first { i += 1 } else { j += 1 }
+  }
+
+  stretches
+}
+
+type Side = behind | ahead
+type Interval { low: Fraction, high: Fraction }
+
+// The heights at which there's land on one side of the line at `position`, from the bottom up.
+fn Sweep.land_beside(self, position: Integer, side: Side) -> List<Interval> {
+  var heights = List<Fraction>()
+  for span in @spans {
+    (from_low, from_high) = (position.compare(span.low.x), position.compare(span.high.x))
+    is_beside = match side {
+      :behind => from_low > 0 and from_high <= 0
+      :ahead => from_low >= 0 and from_high < 0
+    }
+
+    if is_beside { heights.push(span.height_at(position)) }
+  }
+
+  // Going up the line, the edges lead into the field and out of it by turns.
+  heights.sort_with((a, b) => a.is_below(b))
+  heights.chunks(2).map(pair => Interval { low: pair[0], high: pair[1] })
 }

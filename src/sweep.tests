@@ -29,3 +29,35 @@ test "a fence may stand up to one step from its exact place" {
   expect sweep.positions_near(Fraction.of(1, 100)) == [whole(0), whole(1)]
   expect sweep.positions_near(Fraction.of(899, 100)) == [whole(5), whole(6)]
 }
+
+fn Sweep.fence_at(self, position: Int) -> Text {
+  @stretches_at(whole(position))
+    .map(stretch => "{stretch.from.x},{stretch.from.y} to {stretch.to.x},{stretch.to.y}")
+    .join(" and ")
+}
+
+test "a fence's ends are exact" {
+  expect sweep_of(triangle, 0, 1).fence_at(1) == "1,0 to 1,5/2"
+  expect sweep_of(triangle, 1, 1).fence_at(1) == "1,0 to 8/3,5/3"
+}
+
+test "a line that only touches the field from outside needs no fence" {
+  expect sweep_of(triangle, 0, 1).fence_at(each(-1, 0, 6, 7)) == ""
+}
+
+test "a line across both arms of a U has two stretches, even along the foot of the notch" {
+  sweep = sweep_of(u_shape, 1, 0)
+  expect sweep.fence_at(1) == "6,1 to 0,1"
+  expect sweep.fence_at(2) == "6,2 to 4,2 and 2,2 to 0,2"
+  expect sweep.fence_at(3) == "6,3 to 4,3 and 2,3 to 0,3"
+}
+
+test "a fence stops where it meets an edge that carries on its line" {
+  expect sweep_of(u_shape, 0, 1).fence_at(2) == "2,0 to 2,2"
+  expect sweep_of(u_shape, 0, 1).fence_at(4) == "4,0 to 4,2"
+}
+
+test "the tip of a notch breaks a fence in two" {
+  sweep = sweep_of([(0, 0), (4, 0), (4, 4), (2, 2), (0, 4)], 1, 0)
+  expect sweep.fence_at(2) == "4,2 to 2,2 and 2,2 to 0,2"
+}
