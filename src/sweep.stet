@@ -4,12 +4,14 @@ import big { Integer }
 import ./direction { Direction, Spot }
 import ./field { Edge, Field, Point }
 import ./fraction { Fraction, at_most }
+import ./length { Length }
 
 // An edge, with its ends in order of x, and then of y.
 type Span {
   low: Point,
   high: Point,
   is_forward: Bool,  // The boundary runs from `low` to `high`, so the land is above, or behind.
+  road_squared: Integer?,  // The square of its length before it was turned, if it faces a road.
 }
 
 fn Span.new(edge: Edge, direction: Direction) -> Span {
@@ -17,7 +19,8 @@ fn Span.new(edge: Edge, direction: Direction) -> Span {
   step = to.minus(from)
   is_forward = step.x.sign() > 0 or (step.x.is_zero() and step.y.sign() > 0)
   (low, high) = if is_forward { (from, to) } else { (to, from) }
-  Span { low, high, is_forward }
+  road_squared = if edge.is_road { some(edge.step().dot(edge.step())) } else { none }
+  Span { low, high, is_forward, road_squared }
 }
 
 fn Span.width(self) -> Integer { @high.x.sub(@low.x) }
@@ -32,6 +35,28 @@ fn Span.height_at(self, position: Integer) -> Fraction {
 fn Span.doubled_area_behind(self, position: Integer) -> Fraction {
   if position.compare(@high.x) >= 0 { return Fraction.whole(@low.y.add(@high.y).mul(@width())) }
   @height_at(position).add(Fraction.whole(@low.y)).times(position.sub(@low.x))
+}
+
+// How much of the span borders the land between two positions, or none if at most a point does.
+fn Span.portion_between(self, from: Integer, to: Integer) -> Fraction? {
+  if @low.x == @high.x {
+    // It may lie on a fence's own line, and then it belongs to the side that has the land.
+    (after_from, after_to) = (@low.x.compare(from), @low.x.compare(to))
+    borders = if @is_forward {
+      after_from > 0 and after_to <= 0
+    } else {
+      after_from >= 0 and after_to < 0
+    }
+
+    return if borders { Fraction.of(1) } else { none }
+  }
+
+  (starts_inside, ends_inside) = (@low.x.compare(from) >= 0, @high.x.compare(to) <= 0)
+  if starts_inside and ends_inside { return Fraction.of(1) }
+
+  start = if starts_inside { @low.x } else { from }
+  end = if ends_inside { @high.x } else { to }
+  if start.compare(end) < 0 { Fraction.whole(end.sub(start)).over(@width()) } else { none }
 }
 
 pub type Sweep {
@@ -83,6 +108,18 @@ fn Sweep.first_position_with(self, area: Fraction) -> Integer {
   }
 
   enough
+}
+
+// The length of road that borders the land between two positions.
+pub fn Sweep.frontage_between(self, from: Integer, to: Integer) -> Length {
+  var frontage = Length.zero()
+  for span in @spans {
+    if span.road_squared is some(square) and span.portion_between(from, to) is some(portion) {
+      frontage.add(portion, square)
+    }
+  }
+
+  frontage
 }
 
 // A piece of fence that runs through the field from boundary to boundary, touching it nowhere else.

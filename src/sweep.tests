@@ -61,3 +61,25 @@ test "the tip of a notch breaks a fence in two" {
   sweep = sweep_of([(0, 0), (4, 0), (4, 4), (2, 2), (0, 4)], 1, 0)
   expect sweep.fence_at(2) == "4,2 to 2,2 and 2,2 to 0,2"
 }
+
+fn Sweep.hundredths_of_road(self, from: Int, to: Int) -> Int? {
+  @frontage_between(whole(from), whole(to)).floor_times(whole(100)).to_int()
+}
+
+test "frontage is measured along the road, and only on edges that face one" {
+  expect sweep_of(triangle, 0, 1, [0]).hundredths_of_road(1, 3) == 200
+  expect sweep_of(triangle, 0, 1, [1]).hundredths_of_road(1, 3) == 223
+  expect sweep_of(triangle, 0, 1, [0, 1, 2]).hundredths_of_road(0, 2) == 723
+  expect sweep_of(triangle, 1, 1, [0]).hundredths_of_road(-3, 2) == 200
+}
+
+test "touching the end of a road gives no frontage" {
+  expect sweep_of(triangle, 1, 1, [0]).frontage_between(whole(-3), whole(0)).is_zero()
+}
+
+test "a road on a fence's line belongs to the side that has the land" {
+  west_arm = sweep_of(u_shape, 0, 1, [5])
+  expect west_arm.hundredths_of_road(0, 2) == 400 and west_arm.hundredths_of_road(2, 6) == 0
+  east_arm = sweep_of(u_shape, 0, 1, [3])
+  expect east_arm.hundredths_of_road(0, 4) == 0 and east_arm.hundredths_of_road(4, 6) == 400
+}
