@@ -1,7 +1,10 @@
 // Fields that several tests use.
 import big { Integer }
 import ./direction { Direction }
+import ./division { Division, Line, Plot, Share, Terms }
 import ./field { Field, Point }
+import ./fraction { Fraction }
+import ./sweep { Sweep }
 
 pub const triangle: List<(Int, Int)> = [(0, 0), (6, 0), (0, 3)]
 
@@ -25,4 +28,23 @@ pub fn field_of(corners: [(Int, Int)], roads: [Int] = []) -> Field {
 
 pub fn direction_of(x: Int, y: Int) -> Direction {
   Direction.along(Point.of(x, y)) else panic("a test's direction goes somewhere")
+}
+
+// Shares the field equally among the plots between the lines at `positions`.
+pub fn division_of(
+  field: Field,
+  direction: Direction,
+  positions: [Int],
+  frontage: Int = 0,
+) -> Division {
+  sweep = Sweep(field, direction)
+  terms = Terms { field_area: field.area, least_frontage: Fraction.of(frontage) }
+  lines = positions.map(position => Frozen.of(Line.at(sweep, whole(position))))
+  share = Share { grower: "Ann", part: Fraction.of(1, lines.size - 1) }
+  Division(
+    List.filled_by(
+      lines.size - 1,
+      at => Frozen.of(Plot(sweep, terms, share, lines[at], lines[at + 1])),
+    )
+  )
 }

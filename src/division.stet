@@ -1,0 +1,77 @@
+// One way to divide the field, and the rules that it has to meet.
+import big { Integer }
+import ./fraction { Fraction, at_most }
+import ./length { Length }
+import ./sweep { Stretch, Sweep }
+
+pub data Share { grower: Text, part: Fraction } where part.sign() > 0
+
+// A place where the moving fence stops. At either end of the field it has no stretches.
+pub data Line { position: Integer, area_behind: Fraction, stretches: List<Stretch> }
+
+pub fn Line.at(sweep: Sweep, position: Integer) -> Line {
+  Line {
+    position,
+    area_behind: sweep.area_behind(position),
+    stretches: sweep.stretches_at(position),
+  }
+}
+
+// The land between two lines, given to one grower.
+pub type Plot {
+  pub readonly share: Share,
+  pub readonly from: Frozen<Line>,
+  pub readonly to: Frozen<Line>,
+  pub readonly agreed: Fraction,
+  pub readonly area: Fraction,
+  pub readonly shortage: Fraction,  // A surplus is below zero.
+  pub readonly frontage: Length,
+  pub readonly has_access: Bool,
+}
+
+// What every plot is measured against.
+pub data Terms { field_area: Fraction, least_frontage: Fraction }
+
+pub fn Plot.new(
+  sweep: Sweep,
+  terms: Terms,
+  share: Share,
+  from: Frozen<Line>,
+  to: Frozen<Line>,
+) -> Plot {
+  agreed = share.part.mul(terms.field_area)
+  area = to.area_behind.sub(from.area_behind)
+  frontage = sweep.frontage_between(from.position, to.position)
+  has_access = not frontage.is_zero() and frontage.is_at_least(terms.least_frontage)
+  Plot { share, from, to, agreed, area, shortage: agreed.sub(area), frontage, has_access }
+}
+
+// The plots in order across the field.
+pub type Division { pub readonly plots: List<Frozen<Plot>>, worst: Size } where worst < plots.size
+
+pub fn Division.new(take plots: List<Frozen<Plot>>) -> Division {
+  require not plots.is_empty()
+
+  var worst = 0
+  for at in 1..plots.size {
+    if plots[worst].shortage.is_below(plots[at].shortage) { worst = at }
+  }
+
+  Division { plots, worst }
+}
+
+pub fn Division.worst_shortage(self) -> Fraction { @plots[@worst].shortage }
+
+pub type Rejection = no_land | in_pieces | no_access
+
+// Returns the first rule that the division breaks.
+//
+// The field has no holes, so each stretch of fence cuts one piece of it in two. Each fence has at
+// least one stretch, and each plot at least one piece. So every plot is in one piece just when no
+// fence has a second stretch.
+pub fn Division.rejection(self) -> Rejection? {
+  if @plots.any(plot => plot.area.sign() <= 0) { return :no_land }
+  if @plots.any(plot => plot.to.stretches.size > 1) { return :in_pieces }
+  if @plots.any(plot => not plot.has_access) { return :no_access }
+  none
+}
