@@ -1,5 +1,6 @@
 // One way to divide the field, and the rules that it has to meet.
 import big { Integer }
+import ./direction { Direction }
 import ./fraction { Fraction, at_most }
 import ./length { Length }
 import ./sweep { Stretch, Sweep }
@@ -7,10 +8,16 @@ import ./sweep { Stretch, Sweep }
 pub data Share { grower: Text, part: Fraction } where part.sign() > 0
 
 // A place where the moving fence stops. At either end of the field it has no stretches.
-pub data Line { position: Integer, area_behind: Fraction, stretches: List<Stretch> }
+pub data Line {
+  direction: Direction,
+  position: Integer,
+  area_behind: Fraction,
+  stretches: List<Stretch>,
+}
 
 pub fn Line.at(sweep: Sweep, position: Integer) -> Line {
   Line {
+    direction: sweep.direction,
     position,
     area_behind: sweep.area_behind(position),
     stretches: sweep.stretches_at(position),

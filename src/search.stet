@@ -1,0 +1,105 @@
+// Tries every direction and every order of the shares, with each fence at each whole position
+// that's at most one step from its exact place.
+import ./contest { Contest }
+import ./direction { Direction }
+import ./division { Division, Line, Plot, Share, Terms }
+import ./field { Field }
+import ./fraction { Fraction, total }
+import ./sweep { Sweep }
+
+pub const max_shares = 6
+
+pub type Shares = List<Share> where 1 <= it.size <= max_shares, makes_a_whole(it)
+
+pub fn total_part(shares: [Share]) -> Fraction { total(shares.map(share => share.part)) }
+
+fn makes_a_whole(shares: [Share]) -> Bool { total_part(shares).equals(Fraction.of(1)) }
+
+// What the growers ask for.
+pub data Request {
+  field: Field,
+  directions: List<Direction>,
+  shares: Shares,
+  least_frontage: Fraction,
+}
+
+pub fn divide(request: Request) -> Contest {
+  var contest = Contest()
+  for direction in request.directions {
+    var search = Search(request, direction)
+    search.extend(0, 0, edit contest)
+  }
+
+  // The plots are measured by the moving fence, and the field by its corners.
+  if contest.winner is some(best) {
+    shared_out = total(best.plots.map(plot => plot.area))
+    if not shared_out.equals(request.field.area) { panic("the plots don't add up to the field") }
+  }
+
+  contest
+}
+
+// A set of shares, with one bit for each.
+type Group = Int where 0 <= it < 1 << max_shares
+
+fn has_share(group: Group, share: Size) -> Bool { (group >> share) & 1 == 1 }
+
+// The search in one direction. A fence's place depends on which shares are behind it, and not on
+// their order, so most lines and plots are used by many divisions and are only worked out once.
+type Search {
+  sweep: Sweep,
+  terms: Terms,
+  shares: Shares,
+  lines: List<List<Frozen<Line>>>,  // For each group, the lines that may have it behind them.
+  known_plots: Map<PlotKey, Frozen<Plot>> = Map(),
+  chosen: List<Frozen<Plot>> = [],  // The plots so far of the division that's being built.
+}
+
+// `from` and `to` are positions in the lists of lines for `behind`, without and with `share`.
+type PlotKey { behind: Group, share: Size, from: Size, to: Size }
+
+fn Search.new(request: Request, direction: Direction) -> Search {
+  sweep = Sweep(request.field, direction)
+  terms = Terms { field_area: request.field.area, least_frontage: request.least_frontage }
+  lines = List.filled_by(1 << request.shares.size, group => lines_after(group, request, sweep))
+  Search { sweep, terms, shares: request.shares, lines }
+}
+
+fn lines_after(group: Group, request: Request, sweep: Sweep) -> List<Frozen<Line>> {
+  var behind = List<Share>()
+  for at, share in request.shares {
+    if has_share(group, at) { behind.push(share) }
+  }
+
+  if behind.is_empty() { return [Frozen.of(Line.at(sweep, sweep.first))] }
+  if behind.size == request.shares.size { return [Frozen.of(Line.at(sweep, sweep.last))] }
+
+  positions = sweep.positions_near(total_part(behind).mul(request.field.area))
+  positions.map(position => Frozen.of(Line.at(sweep, position)))
+}
+
+// Enters every division that begins with the chosen plots, which end at `lines[behind][from]`.
+fn Search.extend(edit self, behind: Group, from: Size, edit contest: Contest) {
+  if @chosen.size == @shares.size { return contest.enter(Division(@chosen)) }
+
+  for share in 0..@shares.size {
+    if has_share(behind, share) { continue }
+    grown = behind | (1 << share)
+    for to in 0..@lines[grown].size {
+      plot = @plot(PlotKey { behind, share, from, to })
+      @chosen.push(plot)
+      @extend(grown, to, edit contest)
+      _ = @chosen.pop()
+    }
+  }
+}
+
+fn Search.plot(edit self, key: PlotKey) -> Frozen<Plot> {
+  if @known_plots.get(key) is some(known) { return known }
+
+  from = @lines[key.behind][key.from]
+  to = @lines[key.behind | (1 << key.share)][key.to]
+  plot = Frozen.of(Plot(@sweep, @terms, @shares[key.share], from, to))
+  @known_plots[key] = plot
+  plot
+}
