@@ -1,5 +1,7 @@
-import ./division { Rejection }
-import ./fixtures { direction_of, field_of, triangle, u_shape }
+import big
+import random
+import ./fixtures { direction_of, field_of, triangle, u_shape, whole }
+import ./model { Land, Outcome, tolerance }
 
 // The growers are named 0, 1, 2 and so on, and share the field in proportion to `weights`.
 fn request_of(
@@ -56,4 +58,95 @@ test "a fence moves a step from its exact place to give a share its frontage, bu
 test "all 720 orders of six shares are tried, with three places for each exact fence" {
   contest = divide(request_of(field_of([(0, 0), (60, 0), (60, 1), (0, 1)], [0]), [(0, 1)], [1; 6]))
   expect contest.valid_count == 720 * 3.pow(5)
+}
+
+// A jagged field on a small grid, where corners and edges often lie on a fence's line.
+fn random_corners(edit rng: random.Rng) -> List<(Int, Int)> {
+  size = 4 + rng.below(9)
+  var corners: List<(Int, Int)> = [(0, 0), (size - 1, rng.below(3)), (rng.below(3), size - 1)]
+  for _ in 0..rng.below(40) {
+    var grown = copy corners
+    grown.insert(rng.below(corners.size), (rng.below(size), rng.below(size)))
+    _ = field_of(grown) catch _ { continue }
+    corners = grown
+  }
+
+  (east, north) = (rng.below(20) - 15, rng.below(20) - 15)
+  if rng.below(2) == 0 { corners.reverse() }
+  corners.map(((x, y)) => (x + east, y + north))
+}
+
+const normals: List<(Int, Int)> = [(1, 0), (0, 1), (1, 1), (1, -1), (2, 1), (1, -3), (3, 2)]
+
+fn is_close(exact: Fraction, approximate: F64) -> Bool {
+  exact.numerator.divide_to_float(exact.denominator) is some(value)
+    and (value - approximate).abs() < tolerance
+}
+
+// Divides a random field, and checks the winner and the counts against the model's.
+fn compare_with_model(seed: u64, share_count: Int) -> Outcome {
+  var rng = random.new(seed), roads = List<Int>(), weights = List<Int>(), chosen = normals
+  corners = random_corners(edit rng)
+  for at in 0..corners.size {
+    if rng.below(3) > 0 { roads.push(at) }
+  }
+
+  for _ in 0..share_count { weights.push(1 + rng.below(4)) }
+  rng.shuffle(edit chosen)
+  chosen.truncate(1 + rng.below(2))
+  frontage = rng.below(5)
+
+  var expected = Outcome {}
+  for normal in chosen {
+    expected.try_all(Land { corners, roads, normal }.tiling(), weights, frontage)
+  }
+
+  contest =
+    divide(request_of(field_of(corners, roads), chosen.map(((a, b)) => (-b, a)), weights, frontage))
+  expect contest.valid_count == expected.valid
+  expect contest.rejected_count(:no_land) == expected.no_land
+  expect contest.rejected_count(:in_pieces) == expected.in_pieces
+  expect contest.rejected_count(:no_access) == expected.no_access
+  expect (contest.winner is none) == (expected.valid == 0)
+
+  best = contest.winner else return expected
+  expect is_close(best.worst_shortage(), expected.worst_shortage)
+  expect best.plots.map(plot => plot.share.grower).sorted()
+    == List.filled_by(share_count, at => "{at}")
+  for plot in best.plots {
+    normal = (small(plot.to.direction.normal.x), small(plot.to.direction.normal.y))
+    expect chosen.has(normal) and plot.to.direction == best.plots[0].from.direction
+
+    measure = Land { corners, roads, normal }.tiling()
+      .measure(small(plot.from.position), small(plot.to.position))
+    expect measure.pieces == 1 and measure.has_access(frontage)
+    expect is_close(plot.area, measure.area)
+
+    scale = 1_000_000_000_000
+    expect is_close(
+      Fraction.of(small(plot.frontage.floor_times(whole(scale))), scale),
+      measure.road,
+    )
+  }
+
+  expected
+}
+
+fn small(number: big.Integer) -> Int { number.to_int() else panic("the test's fields are small") }
+
+test "the search agrees with the model" (seed: u64) { _ = compare_with_model(seed, each(1..=3)) }
+
+test "it agrees on fields that between them give every verdict" {
+  set_time_limit(120s)
+  outcomes = List.filled_by(600, seed => compare_with_model(u64(seed), 2 + seed % 3))
+  expect outcomes.count(outcome => outcome.valid > 0) > 100
+  expect outcomes.count(outcome => outcome.no_land > 0) > 100
+  expect outcomes.count(outcome => outcome.in_pieces > 0) > 100
+  expect outcomes.count(outcome => outcome.no_access > 0) > 100
+}
+
+test "it agrees for five and six shares" {
+  set_time_limit(120s)
+  outcomes = List.filled_by(12, seed => compare_with_model(u64(seed), 5 + seed % 2))
+  expect outcomes.any(outcome => outcome.valid > 0)
 }

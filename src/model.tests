@@ -1,0 +1,170 @@
+// A slow model of the rules, in floating point, which shares no code with the program. It cuts the
+// field into tiles along every whole line, and finds a plot's pieces by joining tiles that touch.
+
+// On the small fields that the tests use, numbers that really differ do so by far more than this.
+pub const tolerance = 1e-9
+
+// The fences are the lines `a * x + b * y = position`, for `normal = (a, b)`.
+pub data Land { corners: List<(Int, Int)>, roads: List<Int>, normal: (Int, Int) }
+
+// Where an edge passes through one strip. The heights are true distances along the strip's sides.
+type Crossing { left: F64, right: F64, road: F64 }
+type Tile { strip: Int, floor: Crossing, ceiling: Crossing, area: F64, road: F64 }
+
+fn Land.position(self, corner: (Int, Int)) -> Int { @normal.0 * corner.0 + @normal.1 * corner.1 }
+fn Land.strip_width(self) -> F64 { 1.0 / distance((0, 0), @normal) }
+
+fn Land.height(self, corner: (Int, Int)) -> F64 {
+  F64(@normal.0 * corner.1 - @normal.1 * corner.0) * @strip_width()
+}
+
+fn Land.edge(self, at: Int) -> ((Int, Int), (Int, Int)) {
+  (@corners[at], @corners[(at + 1) % @corners.size])
+}
+
+fn distance(p: (Int, Int), q: (Int, Int)) -> F64 {
+  F64((p.0 - q.0).pow(2) + (p.1 - q.1).pow(2)).sqrt()
+}
+
+fn overlap(a: F64, b: F64, c: F64, d: F64) -> F64 {
+  max(min(max(a, b), max(c, d)) - max(min(a, b), min(c, d)), 0.0)
+}
+
+// The length of road that lies along the line at `position`, between two heights.
+fn Land.road_along(self, position: Int, low: F64, high: F64) -> F64 {
+  var length = 0.0
+  for at in @roads {
+    (p, q) = @edge(at)
+    if @position(p) == position and @position(q) == position {
+      length += overlap(low, high, @height(p), @height(q))
+    }
+  }
+
+  length
+}
+
+fn Land.tiles_in(self, strip: Int) -> List<Tile> {
+  var crossings = List<Crossing>()
+  for at in 0..@corners.size {
+    (p, q) = @edge(at)
+    (start, end) = (@position(p), @position(q))
+    if not (min(start, end) <= strip < max(start, end)) { continue }
+    slope = (@height(q) - @height(p)) / F64(end - start)
+    left = @height(p) + slope * F64(strip - start)
+    road = if @roads.has(at) { distance(p, q) / F64((end - start).abs()) } else { 0.0 }
+    crossings.push(Crossing { left, right: left + slope, road })
+  }
+
+  crossings.sort_by(crossing => crossing.left + crossing.right)
+  crossings.chunks(2).map(pair => {
+    (floor, ceiling) = (pair[0], pair[1])
+    area = (ceiling.left - floor.left + ceiling.right - floor.right) / 2.0 * @strip_width()
+    road = floor.road
+      + ceiling.road
+      + @road_along(strip, floor.left, ceiling.left)
+      + @road_along(strip + 1, floor.right, ceiling.right)
+    Tile { strip, floor, ceiling, area, road }
+  })
+}
+
+pub type Tiling { first: Int, last: Int, tiles: List<Tile> }
+
+pub fn Land.tiling(self) -> Tiling {
+  positions = @corners.map(corner => @position(corner)).sorted()
+  var tiling = Tiling { first: positions[0], last: positions[positions.size - 1], tiles: [] }
+  for strip in tiling.first..tiling.last { tiling.tiles.append(@tiles_in(strip)) }
+  tiling
+}
+
+pub data Measure { area: F64, road: F64, pieces: Int }
+
+pub fn Tiling.measure(self, from: Int, to: Int) -> Measure {
+  tiles = @tiles.filter(tile => from <= tile.strip < to)
+  var piece_of = List.filled_by(tiles.size, at => at), area = 0.0, road = 0.0
+  for i, one in tiles {
+    area += one.area
+    road += one.road
+    for j, next in tiles {
+      if next.strip != one.strip + 1 { continue }
+      if overlap(one.floor.right, one.ceiling.right, next.floor.left, next.ceiling.left)
+          > tolerance {
+        (kept, merged) = (piece_of[i], piece_of[j])
+        piece_of = piece_of.map(piece => if piece == merged { kept } else { piece })
+      }
+    }
+  }
+
+  Measure { area, road, pieces: Set.of(piece_of).size }
+}
+
+pub fn Tiling.area(self) -> F64 { @area_behind(@last) }
+
+fn Tiling.area_behind(self, position: Int) -> F64 {
+  var area = 0.0
+  for tile in @tiles {
+    if tile.strip < position { area += tile.area }
+  }
+
+  area
+}
+
+pub fn Measure.has_access(self, frontage: Int) -> Bool {
+  @road > tolerance and @road > F64(frontage) - tolerance
+}
+
+pub data Outcome {
+  valid: Int = 0,
+  no_land: Int = 0,
+  in_pieces: Int = 0,
+  no_access: Int = 0,
+  worst_shortage: F64 = F64.infinity(),
+}
+
+// Tries every order of `weights`, with each fence at most one step from its exact place.
+pub fn Outcome.try_all(edit self, tiling: Tiling, weights: [Int], frontage: Int) {
+  for order in orders(weights) {
+    agreed = order.map(weight => tiling.area() * F64(weight) / F64(weights.sum()))
+    var layouts: List<List<Int>> = [[tiling.first]], behind = 0.0
+    for area in agreed[..agreed.size - 1] {
+      behind += area
+      var longer = List<List<Int>>()
+      for position in tiling.first..=tiling.last {
+        if tiling.area_behind(position - 1) > behind + tolerance { continue }
+        if tiling.area_behind(position + 1) < behind - tolerance { continue }
+        for layout in layouts { longer.push(layout + [position]) }
+      }
+
+      layouts = longer
+    }
+
+    for layout in layouts { @try_one(tiling, layout + [tiling.last], agreed, frontage) }
+  }
+}
+
+fn Outcome.try_one(edit self, tiling: Tiling, lines: [Int], agreed: [F64], frontage: Int) {
+  plots = List.filled_by(agreed.size, at => tiling.measure(lines[at], lines[at + 1]))
+  if plots.any(plot => plot.pieces == 0) {
+    @no_land += 1
+  } else if plots.any(plot => plot.pieces > 1) {
+    @in_pieces += 1
+  } else if plots.any(plot => not plot.has_access(frontage)) {
+    @no_access += 1
+  } else {
+    @valid += 1
+    var worst = 0.0
+    for at, plot in plots { worst = max(worst, agreed[at] - plot.area) }
+    @worst_shortage = min(@worst_shortage, worst)
+  }
+}
+
+fn orders(items: [Int]) -> List<List<Int>> {
+  if items.is_empty() { return [[]] }
+  var found = List<List<Int>>()
+  for at, item in items {
+    var rest = copy items
+    _ = rest.remove(at)
+    for order in orders(rest) { found.push(order + [item]) }
+  }
+
+  found
+}
