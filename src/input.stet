@@ -1,0 +1,142 @@
+// Reads the growers' description of their field. README.md gives the format.
+import big { Integer }
+import unicode
+import ./direction { Direction }
+import ./division { Share }
+import ./field { Field, Flaw, Point }
+import ./fraction { Fraction }
+import ./search { Request, Shares, max_shares, total_part }
+
+pub data Mistake { line: Size? = none, message: Text }
+
+pub Mistake is Shown {
+  fn text(self) -> Text {
+    if @line is some(line) { "line {line}: {@message}" } else { @message }
+  }
+}
+
+// A road may be listed before its corners, so it's only looked up at the end.
+type Road { from: Text, to: Text, line: Size }
+
+type Draft {
+  line: Size = 0,
+  corners: List<Point> = [],
+  corner_numbers: Map<Text, Size> = Map(),
+  roads: List<Road> = [],
+  directions: List<Direction> = [],
+  shares: List<Share> = [],
+  least_frontage: Fraction? = none,
+}
+
+pub fn parse(text: Str) -> Request {
+  var draft = Draft {}
+  for line in text.trim_prefix("\u{feff}").lines() {
+    draft.line += 1
+    draft.read(line.cut('#').0.words().list())
+  }
+
+  draft.finish()
+}
+
+fn Draft.mistake(self, take message: Text) -> Mistake { Mistake { line: @line, message } }
+
+fn Draft.read(edit self, words: [Str]) {
+  match words {
+    [] => {}
+    ["corner", name, x, y] => @add_corner(name, @point(x, y))
+    ["corner", ..] => fail @mistake("expected `corner NAME X Y`")
+    ["road", from, to] => @roads.push(Road { from, to, line: @line })
+    ["road", ..] => fail @mistake("expected `road CORNER CORNER`")
+    ["direction", x, y] => @add_direction(@point(x, y))
+    ["direction", ..] => fail @mistake("expected `direction X Y`")
+    ["share", part, _, ..] => @add_share(@number(part), words[2..].join(" "))
+    ["share", ..] => fail @mistake("expected `share FRACTION GROWER`")
+    ["frontage", length] => @set_frontage(@number(length))
+    ["frontage", ..] => fail @mistake("expected `frontage LENGTH`")
+    [word, ..] => fail @mistake("expected corner, road, direction, share or frontage, not `{word}`")
+  }
+}
+
+fn Draft.point(self, x: Str, y: Str) -> Point { Point { x: @whole_number(x), y: @whole_number(y) } }
+
+fn Draft.whole_number(self, word: Str) -> Integer {
+  Integer.parse_decimal(word, word.size) else fail @mistake("`{word}` isn't a whole number")
+}
+
+fn Draft.number(self, word: Str) -> Fraction {
+  Fraction.parse(word) else fail @mistake("`{word}` isn't a number such as 12, 1/3 or 0.25")
+}
+
+fn Draft.add_corner(edit self, name: Str, take corner: Point) {
+  if @corner_numbers.has(name) { fail @mistake("there's already a corner named {name}") }
+  @corner_numbers[name] = @corners.size
+  @corners.push(corner)
+}
+
+fn Draft.add_direction(edit self, step: Point) {
+  direction = Direction.along(step) else fail @mistake("0 0 isn't a direction")
+  @directions.push_unique(direction)
+}
+
+fn Draft.add_share(edit self, take part: Fraction, take grower: Text) {
+  if part.sign() <= 0 { fail @mistake("a share has to be more than 0") }
+  if @shares.size == max_shares { fail @mistake("there can be at most {max_shares} shares") }
+  if grower.chars.any(char => char.is_unsafe_to_print()) {
+    fail @mistake("a grower's name can't have control characters")
+  }
+
+  if @shares.any(share => unicode.name_key(share.grower) == unicode.name_key(grower)) {
+    fail @mistake("{grower} already has a share")
+  }
+
+  @shares.push(Share { grower, part })
+}
+
+fn Draft.set_frontage(edit self, take length: Fraction) {
+  if @least_frontage is not none { fail @mistake("the frontage has already been given") }
+  @least_frontage = length
+}
+
+fn Draft.finish(self) -> Request {
+  roads = @roads.map(road => @edge_of(road))
+  field = Field(@corners, Set.of(roads)) catch flaw { fail Mistake { message: @describe(flaw) } }
+
+  if roads.is_empty() { fail Mistake { message: "no edge is marked as a road" } }
+  if @directions.is_empty() { fail Mistake { message: "no fence direction is given" } }
+  if @shares.is_empty() { fail Mistake { message: "no shares are given" } }
+  shares = Shares.of(@shares)
+    else fail Mistake { message: "the shares add up to {total_part(@shares)}, not 1" }
+
+  Request {
+    field,
+    directions: @directions,
+    shares,
+    least_frontage: @least_frontage else Fraction.of(0),
+  }
+}
+
+fn Draft.edge_of(self, road: Road) -> Int {
+  (from, to) = (@corner_named(road.from, road.line), @corner_named(road.to, road.line))
+  if @corner_after(from) == to { return from }
+  if @corner_after(to) == from { return to }
+  fail Mistake { line: road.line, message: "no edge joins {road.from} and {road.to}" }
+}
+
+fn Draft.corner_named(self, name: Str, line: Size) -> Size {
+  @corner_numbers.get(name) else fail Mistake { line, message: "there's no corner named {name}" }
+}
+
+fn Draft.corner_after(self, corner: Size) -> Size { (corner + 1) % @corners.size }
+
+fn Draft.describe(self, flaw: Flaw) -> Text {
+  names = @corner_numbers.keys()
+  match flaw {
+    :too_few_corners => "a field needs at least three corners"
+    :same_place(one, other) => "corners {names[one]} and {names[other]} are in the same place"
+    :edges_meet(one, other) => {
+      first = "{names[one]}-{names[@corner_after(one)]}"
+      second = "{names[other]}-{names[@corner_after(other)]}"
+      "edges {first} and {second} cross or touch"
+    }
+  }
+}
