@@ -40,11 +40,11 @@ pub fn division_of(
   sweep = Sweep(field, direction)
   terms = Terms { field_area: field.area, least_frontage: Fraction.of(frontage) }
   lines = positions.map(position => Frozen.of(Line.at(sweep, whole(position))))
-  share = Share { grower: "Ann", part: Fraction.of(1, lines.size - 1) }
-  Division(
-    List.filled_by(
-      lines.size - 1,
-      at => Frozen.of(Plot(sweep, terms, share, lines[at], lines[at + 1])),
-    )
-  )
+  var plots = List<Frozen<Plot>>()
+  for at in 0..lines.size - 1 {
+    share = Share { grower: ["Ann", "Bo", "Cy"][at], part: Fraction.of(1, lines.size - 1) }
+    plots.push(Frozen.of(Plot(sweep, terms, share, lines[at], lines[at + 1])))
+  }
+
+  Division(plots)
 }

@@ -23,6 +23,11 @@ pub fn Length.add(edit self, portion: Fraction, square: Integer) {
 
 pub fn Length.is_zero(self) -> Bool { @rational.sign() == 0 and @squares.is_empty() }
 
+// Returns none if the length is irrational.
+pub fn Length.exact(self) -> Fraction? {
+  if @squares.is_empty() { @rational } else { none }
+}
+
 pub fn Length.is_at_least(self, least: Fraction) -> Bool {
   @floor_times(least.denominator).compare(least.numerator) >= 0
 }
