@@ -54,20 +54,18 @@ pub fn Plot.new(
 }
 
 // The plots in order across the field.
-pub type Division { pub readonly plots: List<Frozen<Plot>>, worst: Size } where worst < plots.size
+pub data Division { plots: List<Frozen<Plot>> } where plots.size > 0
 
-pub fn Division.new(take plots: List<Frozen<Plot>>) -> Division {
-  require not plots.is_empty()
-
+// Call this on valid divisions only. A fence with many stretches gives areas with very long
+// denominators, which are slow to compare.
+pub fn Division.worst_shortage(self) -> Fraction {
   var worst = 0
-  for at in 1..plots.size {
-    if plots[worst].shortage.is_below(plots[at].shortage) { worst = at }
+  for at in 1..@plots.size {
+    if @plots[worst].shortage.is_below(@plots[at].shortage) { worst = at }
   }
 
-  Division { plots, worst }
+  @plots[worst].shortage
 }
-
-pub fn Division.worst_shortage(self) -> Fraction { @plots[@worst].shortage }
 
 pub type Rejection = no_land | in_pieces | no_access
 

@@ -38,11 +38,11 @@ pub fn tally(contest: Contest) -> Text {
     count = contest.rejected_count(reason)
     tried += count
     if count > 0 {
-      lines.add("  {count} rejected because {explanation(reason)}\n")
+      lines.add("  {count.with_commas()} rejected because {explanation(reason)}\n")
     }
   }
 
-  "Tried {tried.with_noun("division", "divisions")}:\n  {contest.valid_count} valid\n{lines}"
+  "Tried {tried.with_noun("division", "divisions")}:\n  {contest.valid_count.with_commas()} valid\n{lines}"
 }
 
 table explanation(reason: Rejection) -> Str {

@@ -80,7 +80,7 @@ fn lines_after(group: Group, request: Request, sweep: Sweep) -> List<Frozen<Line
 
 // Enters every division that begins with the chosen plots, which end at `lines[behind][from]`.
 fn Search.extend(edit self, behind: Group, from: Size, edit contest: Contest) {
-  if @chosen.size == @shares.size { return contest.enter(Division(@chosen)) }
+  if @chosen.size == @shares.size { return contest.enter(Division { plots: @chosen }) }
 
   for share in 0..@shares.size {
     if has_share(behind, share) { continue }

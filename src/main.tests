@@ -1,0 +1,100 @@
+// These tests run the real main on a simulated machine.
+import server/scenarios { CommandResult, run_command, start_command }
+
+const meadow: [u8] = embed "../examples/meadow.txt"
+
+const meadow_division = """
+  Field area: 7250
+
+  Grower  Share  Agreed area       Area                Surplus or shortage     Road frontage
+  Ann     1/2    3625              86873/24 ≈ 3619.71  shortage 127/24 ≈ 5.29  59
+  Bo      1/3    7250/3 ≈ 2416.67  58087/24 ≈ 2420.29  surplus 29/8 ≈ 3.63     47
+  Cy      1/6    3625/3 ≈ 1208.33  1210                surplus 5/3 ≈ 1.67      ≈ 84.71
+
+  Fence 1, on the line x = 59
+    between Ann to the west and Bo to the east
+    from (59, 0) to (59, 617/12 ≈ 51.42)
+
+  Fence 2, on the line x = 106
+    between Bo to the west and Cy to the east
+    from (106, 0) to (106, 60)
+
+  Worst shortage: 127/24 ≈ 5.29
+  Tried 72 divisions:
+    48 valid
+    8 rejected because a share falls into separate pieces
+    16 rejected because a share lacks road frontage
+
+  """
+
+const triangle = "corner A 0 0\ncorner B 6 0\ncorner C 0 3\nroad A B\n"
+
+fn with_tool(scene: fn()) {
+  files: [(Str, [u8])] = [("meadow.txt", meadow), ("binary", [0xff])]
+  scenarios.run(main, autostart: false, files: files, scene)
+}
+
+test "a field is read from a file or from standard input" with scenarios {
+  with_tool(() => {
+    expect run_command("meadow.txt") == CommandResult { stdout: meadow_division }
+    expect run_command("", input: meadow) == CommandResult { stdout: meadow_division }
+    expect run_command("-", input: meadow) == CommandResult { stdout: meadow_division }
+  })
+}
+
+test "a single share needs no fence" with scenarios {
+  expected = """
+    Field area: 9
+
+    Grower  Share  Agreed area  Area  Surplus or shortage  Road frontage
+    Ann     1      9            9     none                 6
+
+    Worst shortage: 0
+    Tried 1 division:
+      1 valid
+
+    """
+
+  with_tool(() => {
+    expect run_command("", input: "{triangle}direction 0 1\nshare 1 Ann")
+      == CommandResult { stdout: expected }
+  })
+}
+
+test "if no division is valid, it says why and exits with 1" with scenarios {
+  expected = """
+    No valid division was found.
+    Tried 4 divisions:
+      0 valid
+      2 rejected because a share gets no land
+      2 rejected because a share lacks road frontage
+
+    """
+
+  with_tool(() => {
+    expect run_command("", input: "{triangle}direction 1 0\nshare 1/2 Ann\nshare 1/2 Bo")
+      == CommandResult { exit_code: 1, stdout: expected }
+  })
+}
+
+fn refusal(message: Str) -> CommandResult {
+  CommandResult { exit_code: 2, stderr: "field-share: {message}\n" }
+}
+
+test "input that can't be used exits with 2" with scenarios {
+  with_tool(() => {
+    expect run_command("", input: "\nroad A") == refusal("line 2: expected `road CORNER CORNER`")
+    expect run_command("binary") == refusal("the input isn't UTF-8 text")
+    expect run_command("missing") == refusal("missing: no such file or folder")
+    expect run_command("meadow.txt meadow.txt").exit_code == 2
+    expect run_command("--help").stdout.contains("corner NAME X Y")
+  })
+}
+
+test "lost output exits with 3" with scenarios {
+  with_tool(() => {
+    process = start_command("meadow.txt")
+    process.close_output()
+    expect process.wait_for_exit(1m) == 3
+  })
+}

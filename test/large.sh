@@ -1,0 +1,53 @@
+#!/bin/sh
+# Runs the built program on large inputs, each with six shares.
+set -eu
+
+shares() {
+  for grower in 1 2 3 4 5 6; do echo "share $grower/21 G$grower"; done
+}
+
+# Divides the field in the file $1, and expects the exit code $2.
+divide() {
+  start=$(date +%s)
+  code=0
+  "$PROGRAM" "$1" > out || code=$?
+  echo "$1 took $(( $(date +%s) - start )) s"
+  [ "$code" -eq "$2" ]
+}
+
+# A round field with 5,000 corners, a road all the way round and four directions.
+awk 'BEGIN {
+  n = 5000
+  for (i = 0; i < n; i++) {
+    angle = 6.283185307179586 * i / n
+    printf "corner c%d %d %d\nroad c%d c%d\n", i, 1e8 * cos(angle), 1e8 * sin(angle), i, (i + 1) % n
+  }
+  print "direction 0 1\ndirection 1 0\ndirection 1 1\ndirection 7 -3\nfrontage 1000"
+}' > round
+shares >> round
+divide round 0
+[ "$(grep -c '^Fence' out)" -eq 5 ]
+
+# A saw with 1,000 teeth of different lengths, which every fence crosses.
+awk 'BEGIN {
+  print "corner a 0 0\ncorner b 20000 0\nroad a b\ndirection 1 0"
+  for (i = 2000; i >= 0; i--) printf "corner c%d %d %d\n", i, 10 * i, i % 2 ? 1000000 + i : 1
+}' > saw
+shares >> saw
+divide saw 1
+grep -q '^  23,040 rejected because a share falls into separate pieces$' out
+
+# A rectangle whose numbers are far too long for 64 bits, and which divides exactly.
+zeros=0000000000000000000000000000000000000000
+cat > vast <<END
+corner A 0 0
+corner B 21$zeros 0
+corner C 21$zeros 1$zeros
+corner D 0 1$zeros
+road A B
+direction 0 1
+END
+shares >> vast
+divide vast 0
+grep -q "^Fence 5, on the line x = 15$zeros\$" out
+grep -q '^Worst shortage: 0$' out
