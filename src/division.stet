@@ -1,7 +1,7 @@
 // One way to divide the field, and the rules that it has to meet.
 import big { Integer }
 import ./direction { Direction }
-import ./fraction { Fraction, at_most }
+import ./fraction { Fraction, at_most, at_most_is_transitive, is_difference }
 import ./length { Length }
 import ./sweep { Stretch, Sweep }
 
@@ -35,6 +35,11 @@ pub type Plot {
   pub readonly frontage: Length,
   pub readonly has_access: Bool,
 }
+  claim is_difference(@area, @to.area_behind, @from.area_behind)
+  claim is_difference(@shortage, @agreed, @area)
+
+  // However little frontage the growers ask for, nobody is left with none.
+  claim if @has_access { not @frontage.is_zero() }
 
 // What every plot is measured against.
 pub data Terms { field_area: Fraction, least_frontage: Fraction }
@@ -46,6 +51,9 @@ pub fn Plot.new(
   from: Frozen<Line>,
   to: Frozen<Line>,
 ) -> Plot {
+  claim result.agreed.top() == share.part.top() * terms.field_area.top()
+  claim result.agreed.bottom() == share.part.bottom() * terms.field_area.bottom()
+
   agreed = share.part.mul(terms.field_area)
   area = to.area_behind.sub(from.area_behind)
   frontage = sweep.frontage_between(from.position, to.position)
@@ -56,15 +64,45 @@ pub fn Plot.new(
 // The plots in order across the field.
 pub data Division { plots: List<Frozen<Plot>> } where plots.size > 0
 
+// The largest shortage among the first `count` plots.
+spec fn Division.worst_among(self, count: Int) -> Fraction {
+  require 1 <= count <= @plots.size
+  claim any at in 0..count { @plots[at].shortage == result }
+  claim every at in 0..count { at_most(@plots[at].shortage, result) }
+
+  last = @plots[count - 1].shortage
+  if count == 1 { return last }
+  earlier = @worst_among(count - 1)
+  if at_most(last, earlier) { return earlier }
+
+  prove every at in 0..count - 1 { at_most(@plots[at].shortage, last) } by {
+    at_most_is_transitive(@plots[at].shortage, earlier, last)
+  }
+
+  last
+}
+
+pub spec fn Division.worst(self) -> Fraction { @worst_among(@plots.size) }
+
 // Call this on valid divisions only. A fence with many stretches gives areas with very long
 // denominators, which are slow to compare.
 pub fn Division.worst_shortage(self) -> Fraction {
+  claim result == @worst()
+
   var worst = 0
   for at in 1..@plots.size {
+    invariant 0 <= worst < at and @plots[worst].shortage == @worst_among(at)
+
     if @plots[worst].shortage.is_below(@plots[at].shortage) { worst = at }
   }
 
   @plots[worst].shortage
+}
+
+pub spec fn is_valid(division: Division) -> Bool {
+  every plot in division.plots {
+    plot.area.top() > 0 and plot.to.stretches.size <= 1 and plot.has_access
+  }
 }
 
 pub type Rejection = no_land | in_pieces | no_access
@@ -75,6 +113,8 @@ pub type Rejection = no_land | in_pieces | no_access
 // least one stretch, and each plot at least one piece. So every plot is in one piece just when no
 // fence has a second stretch.
 pub fn Division.rejection(self) -> Rejection? {
+  claim (result is none) == is_valid(self)
+
   if @plots.any(plot => plot.area.sign() <= 0) { return :no_land }
   if @plots.any(plot => plot.to.stretches.size > 1) { return :in_pieces }
   if @plots.any(plot => not plot.has_access) { return :no_access }

@@ -13,6 +13,16 @@ pub spec fn at_most(a: Fraction, b: Fraction) -> Bool {
   a.top() * b.bottom() <= b.top() * a.bottom()
 }
 
+// `difference` is exactly `a` minus `b`.
+pub spec fn is_difference(difference: Fraction, a: Fraction, b: Fraction) -> Bool {
+  difference.top() * a.bottom() * b.bottom()
+    == (a.top() * b.bottom() - b.top() * a.bottom()) * difference.bottom()
+}
+
+pub proof fn at_most_is_transitive(a: Fraction, b: Fraction, c: Fraction) {
+  claim if at_most(a, b) and at_most(b, c) { at_most(a, c) }
+}
+
 pub fn Fraction.whole(take number: Integer) -> Fraction {
   claim result.top() == number.value() and result.bottom() == 1
 
@@ -47,8 +57,7 @@ pub fn Fraction.neg(self) -> Fraction {
 }
 
 pub fn Fraction.sub(self, other: Fraction) -> Fraction {
-  claim result.top() * @bottom() * other.bottom()
-    == (@top() * other.bottom() - other.top() * @bottom()) * result.bottom()
+  claim is_difference(result, self, other)
 
   @add(other.neg())
 }
