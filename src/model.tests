@@ -76,6 +76,29 @@ pub fn Land.tiling(self) -> Tiling {
   tiling
 }
 
+// The place on the line at `position` that's at `height`.
+fn Land.place(self, position: Int, height: F64) -> (F64, F64) {
+  (a, b) = (F64(@normal.0) * @strip_width(), F64(@normal.1) * @strip_width())
+  across = F64(position) * @strip_width()
+  (a * across - b * height, b * across + a * height)
+}
+
+// The x and y of each end of each border between two tiles, along the line at `position`.
+pub fn Land.fence_ends(self, position: Int) -> List<F64> {
+  var ends = List<F64>()
+  for one in @tiles_in(position - 1) {
+    for next in @tiles_in(position) {
+      (low, high) =
+        (max(one.floor.right, next.floor.left), min(one.ceiling.right, next.ceiling.left))
+      if high - low <= tolerance { continue }
+      (start, end) = (@place(position, low), @place(position, high))
+      ends.extend([start.0, start.1, end.0, end.1])
+    }
+  }
+
+  ends
+}
+
 pub data Measure { area: F64, road: F64, pieces: Int }
 
 pub fn Tiling.measure(self, from: Int, to: Int) -> Measure {

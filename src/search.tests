@@ -113,12 +113,13 @@ fn compare_with_model(seed: u64, share_count: Int) -> Outcome {
   expect is_close(best.worst_shortage(), expected.worst_shortage)
   expect best.plots.map(plot => plot.share.grower).sorted()
     == List.filled_by(share_count, at => "{at}")
-  for plot in best.plots {
+  for at, plot in best.plots {
+    if at > 0 { expect plot.from.position == best.plots[at - 1].to.position }
     normal = (small(plot.to.direction.normal.x), small(plot.to.direction.normal.y))
     expect chosen.has(normal) and plot.to.direction == best.plots[0].from.direction
 
-    measure = Land { corners, roads, normal }.tiling()
-      .measure(small(plot.from.position), small(plot.to.position))
+    land = Land { corners, roads, normal }
+    measure = land.tiling().measure(small(plot.from.position), small(plot.to.position))
     expect measure.pieces == 1 and measure.has_access(frontage)
     expect is_close(plot.area, measure.area)
 
@@ -127,6 +128,15 @@ fn compare_with_model(seed: u64, share_count: Int) -> Outcome {
       Fraction.of(small(plot.frontage.floor_times(whole(scale))), scale),
       measure.road,
     )
+
+    var ends = List<Fraction>()
+    for each in plot.to.stretches {
+      ends.extend([each.from.x, each.from.y, each.to.x, each.to.y])
+    }
+
+    expected_ends = land.fence_ends(small(plot.to.position))
+    expect ends.size == expected_ends.size
+    for i, end in ends { expect is_close(end, expected_ends[i]) }
   }
 
   expected
