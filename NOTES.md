@@ -19,3 +19,16 @@
 5. The area and the surplus or shortage printed for me are exactly what the printed fences give me.
 6. No valid division that was tried has a smaller worst shortage than the one printed, and we're
    only told that there's none if every one that was tried was rejected.
+
+## Other rules
+- Of divisions with the same worst shortage, the first tried wins. Directions are tried in the order
+  given. Within one, the first share listed is tried first on the west side (the south side, for
+  fences that run east to west), with its fence at the lowest position, and so on across the field.
+- A direction that repeats another, or its opposite or a multiple, is only tried once.
+- A road that lies along a fence's line counts for the share whose land it borders.
+- A rejected division is counted once, under the first of: no land, separate pieces, no frontage.
+- Growers need different names, whatever their case, and a name can't have control characters.
+  Corners' names are single words, in which case matters.
+- A number that two decimal places can't hold is printed as a fraction, and then rounded after `≈`.
+  An irrational frontage is only printed rounded, but it's compared with the requirement exactly.
+- When no division is valid, that and the counts go to standard output.

@@ -35,10 +35,10 @@ pub fn Contest.enter(edit self, take division: Division) {
     (shortage, record) = (division.worst_shortage(), best.worst_shortage())
     if not shortage.is_below(record) { return }
 
-    // It beats the old winner, and so it beats everything that the old winner did.
     prove every earlier in old @tried {
       if is_valid(earlier) { at_most(shortage, earlier.worst()) }
     } by {
+      // It beats the old winner, and so it beats everything that the old winner did.
       at_most_is_transitive(shortage, record, earlier.worst())
     }
   }
