@@ -18,9 +18,17 @@ pub type Contest {
     }
   }
 
+  // On a tie the first one tried wins: every valid division before the winner is strictly worse.
+  claim if @winner is some(best) {
+    @tried.find(best) is some(place) and every earlier in @tried[..place] {
+      if is_valid(earlier) { not at_most(earlier.worst(), best.worst()) }
+    }
+  }
+
+  claim @valid_count == @tried.count(division => is_valid(division))
+
 pub fn Contest.new() -> Contest { Contest {} }
 
-// On a tie, the division that was entered first stays the winner.
 pub fn Contest.enter(edit self, take division: Division) {
   claim @tried == old @tried + [old division]
 
@@ -36,10 +44,10 @@ pub fn Contest.enter(edit self, take division: Division) {
     if not shortage.is_below(record) { return }
 
     prove every earlier in old @tried {
-      if is_valid(earlier) { at_most(shortage, earlier.worst()) }
+      if is_valid(earlier) { not at_most(earlier.worst(), shortage) }
     } by {
       // It beats the old winner, and so it beats everything that the old winner did.
-      at_most_is_transitive(shortage, record, earlier.worst())
+      at_most_is_transitive(record, earlier.worst(), shortage)
     }
   }
 

@@ -67,11 +67,17 @@ fn Land.tiles_in(self, strip: Int) -> List<Tile> {
   })
 }
 
-pub type Tiling { first: Int, last: Int, tiles: List<Tile> }
+pub type Tiling { normal: (Int, Int), first: Int, last: Int, tiles: List<Tile> }
 
 pub fn Land.tiling(self) -> Tiling {
   positions = @corners.map(corner => @position(corner)).sorted()
-  var tiling = Tiling { first: positions[0], last: positions[positions.size - 1], tiles: [] }
+  var tiling = Tiling {
+    normal: @normal,
+    first: positions[0],
+    last: positions[positions.size - 1],
+    tiles: [],
+  }
+
   for strip in tiling.first..tiling.last { tiling.tiles.append(@tiles_in(strip)) }
   tiling
 }
@@ -135,18 +141,33 @@ pub fn Measure.has_access(self, frontage: Int) -> Bool {
   @road > tolerance and @road > F64(frontage) - tolerance
 }
 
+// The shares' numbers in order across the field, and the positions of the lines around them.
+pub data Layout { normal: (Int, Int), order: List<Int>, lines: List<Int> }
+
+// Of two equally fair layouts in one direction, the one with the smaller of these wins.
+fn Layout.precedence(self) -> List<(Int, Int)> {
+  List.filled_by(@order.size, at => (@order[at], @lines[at + 1]))
+}
+
+// Whether it wins a tie with a layout that was found earlier, perhaps in an earlier direction.
+pub fn Layout.wins_tie(self, earlier: Layout) -> Bool {
+  @normal == earlier.normal and @precedence() < earlier.precedence()
+}
+
 pub data Outcome {
   valid: Int = 0,
   no_land: Int = 0,
   in_pieces: Int = 0,
   no_access: Int = 0,
   worst_shortage: F64 = F64.infinity(),
+  winner: Layout? = none,
+  is_tied: Bool = false,
 }
 
 // Tries every order of `weights`, with each fence at most one step from its exact place.
 pub fn Outcome.try_all(edit self, tiling: Tiling, weights: [Int], frontage: Int) {
-  for order in orders(weights) {
-    agreed = order.map(weight => tiling.area() * F64(weight) / F64(weights.sum()))
+  for order in orders(List.filled_by(weights.size, at => at)) {
+    agreed = order.map(share => tiling.area() * F64(weights[share]) / F64(weights.sum()))
     var layouts: List<List<Int>> = [[tiling.first]], behind = 0.0
     for area in agreed[..agreed.size - 1] {
       behind += area
@@ -160,11 +181,15 @@ pub fn Outcome.try_all(edit self, tiling: Tiling, weights: [Int], frontage: Int)
       layouts = longer
     }
 
-    for layout in layouts { @try_one(tiling, layout + [tiling.last], agreed, frontage) }
+    for lines in layouts {
+      layout = Layout { normal: tiling.normal, order, lines: lines + [tiling.last] }
+      @try_one(tiling, layout, agreed, frontage)
+    }
   }
 }
 
-fn Outcome.try_one(edit self, tiling: Tiling, lines: [Int], agreed: [F64], frontage: Int) {
+fn Outcome.try_one(edit self, tiling: Tiling, layout: Layout, agreed: [F64], frontage: Int) {
+  lines = layout.lines
   plots = List.filled_by(agreed.size, at => tiling.measure(lines[at], lines[at + 1]))
   if plots.any(plot => plot.pieces == 0) {
     @no_land += 1
@@ -176,11 +201,16 @@ fn Outcome.try_one(edit self, tiling: Tiling, lines: [Int], agreed: [F64], front
     @valid += 1
     var worst = 0.0
     for at, plot in plots { worst = max(worst, agreed[at] - plot.area) }
-    @worst_shortage = min(@worst_shortage, worst)
+    if worst > @worst_shortage + tolerance { return }
+
+    @is_tied = worst > @worst_shortage - tolerance
+    if @is_tied and @winner is some(earlier) and not layout.wins_tie(earlier) { return }
+    @worst_shortage = worst
+    @winner = layout
   }
 }
 
-fn orders(items: [Int]) -> List<List<Int>> {
+pub fn orders(items: [Int]) -> List<List<Int>> {
   if items.is_empty() { return [[]] }
   var found = List<List<Int>>()
   for at, item in items {

@@ -47,6 +47,15 @@ test "another direction wins when the first cuts a share in two" {
   expect layout(request_of(field, [(1, 0), (0, 1)], [1, 1])) == "0..3 1..6"
 }
 
+test "a tie goes to the first direction, then to the first share, then to the lowest position" {
+  field = field_of([(0, 0), (5, 0), (5, 5), (0, 5)], [0, 1, 2, 3])
+  for steps in [[(0, 1), (1, 0)], [(1, 0), (0, 1)]] {
+    request = request_of(field, steps, [1, 1])
+    expect layout(request) == "0..2 1..5"
+    expect divide(request).winner.map(best => best.plots[0].to.direction) == request.directions[0]
+  }
+}
+
 test "a fence moves a step from its exact place to give a share its frontage, but no further" {
   field = field_of(triangle, [0])
   expect layout(request_of(field, [(0, 1)], [5, 4], frontage: 3)) == "0..3 1..6"
@@ -111,6 +120,10 @@ fn compare_with_model(seed: u64, share_count: Int) -> Outcome {
 
   best = contest.winner else return expected
   expect is_close(best.worst_shortage(), expected.worst_shortage)
+  winner = expected.winner else panic("the model found a valid division too")
+  expect best.plots.map(plot => plot.share.grower) == winner.order.map(share => "{share}")
+  expect best.plots.map(plot => small(plot.to.position)) == winner.lines[1..]
+  expect best.plots[0].from.direction == direction_of(-winner.normal.1, winner.normal.0)
   expect best.plots.map(plot => plot.share.grower).sorted()
     == List.filled_by(share_count, at => "{at}")
   for at, plot in best.plots {
@@ -153,6 +166,7 @@ test "it agrees on fields that between them give every verdict" {
   expect outcomes.count(outcome => outcome.no_land > 0) > 100
   expect outcomes.count(outcome => outcome.in_pieces > 0) > 100
   expect outcomes.count(outcome => outcome.no_access > 0) > 100
+  expect outcomes.count(outcome => outcome.is_tied) > 50
 }
 
 test "it agrees for five and six shares" {
