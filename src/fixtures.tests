@@ -1,5 +1,6 @@
 // Fields that several tests use.
 import big { Integer }
+import random
 import ./direction { Direction }
 import ./division { Division, Line, Plot, Share, Terms }
 import ./field { Field, Point }
@@ -22,8 +23,26 @@ pub const u_shape: List<(Int, Int)> = [
 
 pub fn whole(number: Int) -> Integer { Integer.from_int(number) }
 
+pub fn small(number: Integer) -> Int { number.to_int() else panic("a test's number fits an Int") }
+
 pub fn field_of(corners: [(Int, Int)], roads: [Int] = []) -> Field {
   Field(corners.map(((x, y)) => Point.of(x, y)), Set.of(roads))
+}
+
+// A jagged field on a grid `size` wide. On a small one, corners and edges often lie on a fence's
+// line.
+pub fn random_corners(edit rng: random.Rng, size: Int) -> List<(Int, Int)> {
+  var corners: List<(Int, Int)> = [(0, 0), (size - 1, rng.below(3)), (rng.below(3), size - 1)]
+  for _ in 0..rng.below(40) {
+    var grown = copy corners
+    grown.insert(rng.below(corners.size), (rng.below(size), rng.below(size)))
+    _ = field_of(grown) catch _ { continue }
+    corners = grown
+  }
+
+  (east, north) = (rng.below(20) - 15, rng.below(20) - 15)
+  if rng.below(2) == 0 { corners.reverse() }
+  corners.map(((x, y)) => (x + east, y + north))
 }
 
 pub fn direction_of(x: Int, y: Int) -> Direction {

@@ -1,6 +1,5 @@
-import big
 import random
-import ./fixtures { direction_of, field_of, triangle, u_shape, whole }
+import ./fixtures { direction_of, field_of, random_corners, small, triangle, u_shape, whole }
 import ./model { Land, Outcome, tolerance }
 
 // The growers are named 0, 1, 2 and so on, and share the field in proportion to `weights`.
@@ -69,22 +68,6 @@ test "all 720 orders of six shares are tried, with three places for each exact f
   expect contest.valid_count == 720 * 3.pow(5)
 }
 
-// A jagged field on a small grid, where corners and edges often lie on a fence's line.
-fn random_corners(edit rng: random.Rng) -> List<(Int, Int)> {
-  size = 4 + rng.below(9)
-  var corners: List<(Int, Int)> = [(0, 0), (size - 1, rng.below(3)), (rng.below(3), size - 1)]
-  for _ in 0..rng.below(40) {
-    var grown = copy corners
-    grown.insert(rng.below(corners.size), (rng.below(size), rng.below(size)))
-    _ = field_of(grown) catch _ { continue }
-    corners = grown
-  }
-
-  (east, north) = (rng.below(20) - 15, rng.below(20) - 15)
-  if rng.below(2) == 0 { corners.reverse() }
-  corners.map(((x, y)) => (x + east, y + north))
-}
-
 const normals: List<(Int, Int)> = [(1, 0), (0, 1), (1, 1), (1, -1), (2, 1), (1, -3), (3, 2)]
 
 fn is_close(exact: Fraction, approximate: F64) -> Bool {
@@ -95,7 +78,8 @@ fn is_close(exact: Fraction, approximate: F64) -> Bool {
 // Divides a random field, and checks the winner and the counts against the model's.
 fn compare_with_model(seed: u64, share_count: Int) -> Outcome {
   var rng = random.new(seed), roads = List<Int>(), weights = List<Int>(), chosen = normals
-  corners = random_corners(edit rng)
+  size = 4 + rng.below(9)
+  corners = random_corners(edit rng, size)
   for at in 0..corners.size {
     if rng.below(3) > 0 { roads.push(at) }
   }
@@ -154,8 +138,6 @@ fn compare_with_model(seed: u64, share_count: Int) -> Outcome {
 
   expected
 }
-
-fn small(number: big.Integer) -> Int { number.to_int() else panic("the test's fields are small") }
 
 test "the search agrees with the model" (seed: u64) { _ = compare_with_model(seed, each(1..=3)) }
 

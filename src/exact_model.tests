@@ -1,0 +1,260 @@
+// A model of the rules that's exact at any size. It never turns the field or sweeps it, as the
+// program does: it clips the boundary to find an area, and joins tiles to find a plot's pieces. All
+// that it shares with the program is the arithmetic of fractions, which is proved.
+import ./fixtures { whole }
+import ./fraction { Fraction, total }
+import ./model { Layout, orders }
+
+pub data Place { x: Fraction, y: Fraction }
+
+type Segment { from: Place, to: Place, is_road: Bool = false }
+
+// The fences are the lines `a * x + b * y = position`, for `normal = (a, b)`.
+pub data Survey { corners: List<(Int, Int)>, roads: List<Int>, normal: (Int, Int) }
+
+fn quotient(a: Fraction, b: Fraction) -> Fraction {
+  if b.sign() < 0 { quotient(a.neg(), b.neg()) } else { a.times(b.denominator).over(b.numerator) }
+}
+
+fn absolute(a: Fraction) -> Fraction {
+  if a.sign() < 0 { a.neg() } else { a }
+}
+
+fn Place.weighted(self, a: Int, b: Int) -> Fraction { @x.times(whole(a)).add(@y.times(whole(b))) }
+
+// How far a place is past the line at `position`, and how far it is along that line.
+fn Survey.past(self, position: Int, place: Place) -> Fraction {
+  place.weighted(@normal.0, @normal.1).sub(Fraction.of(position))
+}
+
+fn Survey.along(self, place: Place) -> Fraction { place.weighted(-@normal.1, @normal.0) }
+
+fn Survey.boundary(self) -> List<Place> {
+  @corners.map(((x, y)) => Place { x: Fraction.of(x), y: Fraction.of(y) })
+}
+
+fn Survey.edge(self, at: Int) -> Segment {
+  boundary = @boundary()
+  Segment { from: boundary[at], to: boundary[(at + 1) % boundary.size], is_road: @roads.has(at) }
+}
+
+// The position of each corner, in order round the field.
+pub fn Survey.positions(self) -> List<Int> {
+  @corners.map(((x, y)) => @normal.0 * x + @normal.1 * y)
+}
+
+// Where the line through two places meets the line at `position`.
+fn Survey.crossing(self, from: Place, to: Place, position: Int) -> Place {
+  (start, end) = (@past(position, from), @past(position, to))
+  Place {
+    x: quotient(to.x.mul(start).sub(from.x.mul(end)), start.sub(end)),
+    y: quotient(to.y.mul(start).sub(from.y.mul(end)), start.sub(end)),
+  }
+}
+
+fn enclosed_area(outline: [Place]) -> Fraction {
+  absolute(total(List.filled_by(outline.size, at => {
+    (one, next) = (outline[at], outline[(at + 1) % outline.size])
+    one.x.mul(next.y).sub(one.y.mul(next.x))
+  }))).over(whole(2))
+}
+
+pub fn Survey.area(self) -> Fraction { enclosed_area(@boundary()) }
+
+// Clips the boundary by Sutherland and Hodgman's method.
+fn Survey.area_behind(self, position: Int) -> Fraction {
+  boundary = @boundary()
+  var outline = List<Place>()
+  for at, one in boundary {
+    next = boundary[(at + 1) % boundary.size]
+    (start, end) = (@past(position, one).sign(), @past(position, next).sign())
+    if start <= 0 { outline.push(one) }
+    if start * end < 0 { outline.push(@crossing(one, next, position)) }
+  }
+
+  enclosed_area(outline)
+}
+
+// A trapezoid of land, between two lines that have no corner between them.
+type Tile { floor: Segment, ceiling: Segment }
+
+fn Survey.tiles(self, from: Int, to: Int) -> List<Tile> {
+  positions = @positions()
+  var parts = List<Segment>()
+  for at, start in positions {
+    end = positions[(at + 1) % positions.size]
+    if min(start, end) > from or max(start, end) < to { continue }
+    edge = @edge(at)
+    parts.push(Segment {
+      from: @crossing(edge.from, edge.to, from),
+      to: @crossing(edge.from, edge.to, to),
+      is_road: edge.is_road,
+    })
+  }
+
+  parts.sort_with(
+    (a, b) => @along(a.from).add(@along(a.to)).is_below(@along(b.from).add(@along(b.to)))
+  )
+  parts.chunks(2).map(pair => Tile { floor: pair[0], ceiling: pair[1] })
+}
+
+fn Tile.back(self) -> Segment { Segment { from: @floor.from, to: @ceiling.from } }
+fn Tile.front(self) -> Segment { Segment { from: @floor.to, to: @ceiling.to } }
+
+// What two segments of one fence line have in common, if it's more than a point.
+fn Survey.overlap(self, one: Segment, other: Segment) -> Segment? {
+  from = if @along(one.from).is_below(@along(other.from)) { other.from } else { one.from }
+  to = if @along(one.to).is_below(@along(other.to)) { one.to } else { other.to }
+  if @along(from).is_below(@along(to)) { Segment { from, to } } else { none }
+}
+
+// Both ends of each border between two tiles, along the line at `position`.
+pub fn Survey.fence_ends(self, position: Int) -> List<Place> {
+  var ends = List<Place>()
+  for one in @tiles(position - 1, position) {
+    for next in @tiles(position, position + 1) {
+      if @overlap(one.front(), next.back()) is some(border) {
+        ends.extend([border.from, border.to])
+      }
+    }
+  }
+
+  ends
+}
+
+// The roads that lie along the line at `position`, where they border `side`.
+fn Survey.roads_beside(self, side: Segment, position: Int) -> List<Segment> {
+  @roads
+    .map(at => @edge(at))
+    .filter(road => [road.from, road.to].all(end => @past(position, end).sign() == 0))
+    .filter_map(road => {
+      rises = @along(road.from).is_below(@along(road.to))
+      @overlap(side, if rises { road } else { Segment { from: road.to, to: road.from } })
+    })
+}
+
+// Exact if it's rational, and otherwise less than 10^-40 too short.
+fn Segment.length(self) -> Fraction {
+  (x, y) = (@to.x.sub(@from.x), @to.y.sub(@from.y))
+  square = x.mul(x).add(y.mul(y)).in_lowest_terms()
+  scale = square.denominator.mul(whole(10).pow(40))
+  root = square.times(scale.mul(scale)).floor().magnitude.sqrt()
+  Fraction.whole(root.to_integer()).over(scale)
+}
+
+pub data Parcel { area: Fraction, road: Fraction, pieces: Int }
+
+// Measures the land between two positions.
+pub fn Survey.parcel(self, from: Int, to: Int) -> Parcel {
+  if from >= to {
+    return Parcel { area: Fraction.of(0), road: Fraction.of(0), pieces: 0 }
+  }
+
+  var cuts = (@positions().filter(position => from < position < to) + [from, to]).sorted()
+  cuts.dedup()
+
+  var piece_of = List<Int>(), roads = List<Segment>(), previous = List<Tile>()
+  for at in 1..cuts.size {
+    (tiles, first_previous) = (@tiles(cuts[at - 1], cuts[at]), piece_of.size - previous.size)
+    for tile in tiles {
+      roads.append([tile.floor, tile.ceiling].filter(side => side.is_road))
+      roads.append(@roads_beside(tile.back(), cuts[at - 1]) + @roads_beside(tile.front(), cuts[at]))
+
+      piece = piece_of.size
+      piece_of.push(piece)
+      for i, earlier in previous {
+        if @overlap(earlier.front(), tile.back()) is none { continue }
+        merged = piece_of[first_previous + i]
+        piece_of = piece_of.map(each => if each == merged { piece } else { each })
+      }
+    }
+
+    previous = tiles
+  }
+
+  Parcel {
+    area: @area_behind(to).sub(@area_behind(from)),
+    road: total(roads.map(road => road.length())),
+    pieces: Set.of(piece_of).size,
+  }
+}
+
+// The positions at most one step from where exactly `area` would be behind the fence.
+fn Survey.positions_near(self, area: Fraction) -> List<Int> {
+  positions = @positions().sorted()
+  var low = positions[0], stride = positions[positions.size - 1] - low
+  while stride > 0 {
+    if @area_behind(low + stride).is_below(area) { low += stride } else { stride /= 2 }
+  }
+
+  List
+    .filled_by(7, at => low - 3 + at)
+    .filter(
+      position => not area.is_below(@area_behind(position - 1))
+        and not @area_behind(position + 1).is_below(area)
+    )
+}
+
+pub data Verdict {
+  valid: Int = 0,
+  no_land: Int = 0,
+  in_pieces: Int = 0,
+  no_access: Int = 0,
+  winner: (Layout, Fraction)? = none,  // With its worst shortage.
+}
+
+// Tries every order of `weights`, with each fence at most one step from its exact place.
+pub fn Verdict.try_all(edit self, survey: Survey, weights: [Int], frontage: Fraction) {
+  positions = survey.positions().sorted()
+  var parcels = Map<(Int, Int), Parcel>()
+  for order in orders(List.filled_by(weights.size, at => at)) {
+    agreed = order.map(share => survey.area().mul(Fraction.of(weights[share], weights.sum())))
+    var starts: List<List<Int>> = [[positions[0]]]
+    for count in 1..agreed.size {
+      near = survey.positions_near(total(agreed[..count]))
+      starts = starts.flat_map(start => near.map(position => start + [position]))
+    }
+
+    for start in starts {
+      lines = start + [positions[positions.size - 1]]
+      var plots = List<Parcel>()
+      for at in 0..agreed.size {
+        (from, to) = (lines[at], lines[at + 1])
+        plots.push(parcels.get_or_insert_by((from, to), () => survey.parcel(from, to)))
+      }
+
+      @judge(Layout { normal: survey.normal, order, lines }, plots, agreed, frontage)
+    }
+  }
+}
+
+fn Verdict.judge(
+  edit self,
+  layout: Layout,
+  plots: [Parcel],
+  agreed: [Fraction],
+  frontage: Fraction,
+) {
+  if plots.any(plot => plot.pieces == 0) {
+    @no_land += 1
+  } else if plots.any(plot => plot.pieces > 1) {
+    @in_pieces += 1
+  } else if plots.any(plot => plot.road.sign() == 0 or plot.road.is_below(frontage)) {
+    @no_access += 1
+  } else {
+    @valid += 1
+    var worst = Fraction.of(0)
+    for at, plot in plots {
+      shortage = agreed[at].sub(plot.area)
+      if worst.is_below(shortage) { worst = shortage }
+    }
+
+    if @winner is some((earlier, record)) {
+      if record.is_below(worst) or (record.equals(worst) and not layout.wins_tie(earlier)) {
+        return
+      }
+    }
+
+    @winner = (layout, worst)
+  }
+}

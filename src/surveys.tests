@@ -1,0 +1,153 @@
+// Random fields as a surveyor would give them, and the program's answers beside the exact model's.
+import random
+import ./exact_model { Survey, Verdict }
+import ./fixtures { random_corners, small, whole }
+import ./fraction { Fraction }
+import ./input
+import ./search { divide }
+
+// The growers are named G0, G1 and so on, and share the field in proportion to `weights`.
+pub data Job {
+  corners: List<(Int, Int)>,
+  roads: List<Int>,
+  normals: List<(Int, Int)>,
+  weights: List<Int>,
+  frontage: Fraction,
+}
+
+// Points east, or else due north, and its parts have no common factor.
+fn random_normal(edit rng: random.Rng) -> (Int, Int) {
+  reach = [2, 200, 20_000][rng.below(3)]
+  (a, b) = (rng.below(reach), rng.below(2 * reach + 1) - reach)
+  if a == 0 { (0, 1) } else { (a / a.gcd(b), b / a.gcd(b)) }
+}
+
+// A field that's up to ten million units wide, and up to a billion from the origin.
+pub fn Job.random(seed: u64, share_count: Int) -> Job {
+  var rng = random.new(seed), normals = List<(Int, Int)>()
+  for _ in 0..1 + rng.below(2) { normals.push_unique(random_normal(edit rng)) }
+
+  // Half are drawn on a coarse grid that follows the fences, so that edges lie along them.
+  size = 10.pow(3 + rng.below(5))
+  (a, b) = normals[0]
+  cell = 12 * (1 + size / (100 * (a + b.abs())))
+  outline = if rng.below(2) == 0 {
+    random_corners(edit rng, size)
+  } else {
+    random_corners(edit rng, 4).map(((u, v)) => (cell * (a * u - b * v), cell * (b * u + a * v)))
+  }
+
+  (east, north) = (rng.below(2_000_000_000) - 1_000_000_000, rng.below(1_000_000_000))
+  var roads: List<Int> = [rng.below(outline.size)], weights = List<Int>()
+  for at in 0..outline.size {
+    if rng.below(3) > 0 { roads.push_unique(at) }
+  }
+
+  heaviest = [2, 1000][rng.below(2)]
+  for _ in 0..share_count { weights.push(1 + rng.below(heaviest)) }
+  Job {
+    corners: outline.map(((x, y)) => (x + east, y + north)),
+    roads,
+    normals,
+    weights,
+    frontage: Fraction.of(rng.below(3) * rng.below(size), 3),
+  }
+}
+
+// The program's input. Some roads are named backwards, and some directions are multiples.
+pub fn Job.input(self) -> Text {
+  var text = "frontage {@frontage}\n"
+  for at, (x, y) in @corners { text.add("corner C{at} {x} {y}\n") }
+  for at in @roads {
+    next = (at + 1) % @corners.size
+    text.add(if at % 2 == 0 { "road C{at} C{next}\n" } else { "road C{next} C{at}\n" })
+  }
+
+  for (a, b) in @normals {
+    factor = [1, -1, 3][(a + b).floor_mod(3)]
+    text.add("direction {-b * factor} {a * factor}\n")
+  }
+
+  for at, weight in @weights { text.add("share {weight}/{@weights.sum()} G{at}\n") }
+  text
+}
+
+pub fn Job.survey(self, normal: (Int, Int)) -> Survey {
+  Survey { corners: @corners, roads: @roads, normal }
+}
+
+pub fn Job.verdict(self) -> Verdict {
+  var verdict = Verdict {}
+  for normal in @normals { verdict.try_all(@survey(normal), @weights, @frontage) }
+  verdict
+}
+
+// Checks the counts, which division wins, and all of its measurements. Only an irrational frontage
+// isn't compared exactly, but to twenty places.
+fn compare_with_model(job: Job) -> Verdict {
+  (contest, expected) = (divide(input.parse(job.input())), job.verdict())
+  expect contest.valid_count == expected.valid
+  expect contest.rejected_count(:no_land) == expected.no_land
+  expect contest.rejected_count(:in_pieces) == expected.in_pieces
+  expect contest.rejected_count(:no_access) == expected.no_access
+  expect (contest.winner is none) == (expected.winner is none)
+
+  (some(best), some((layout, worst))) = (contest.winner, expected.winner) else return expected
+  expect best.worst_shortage().equals(worst)
+  expect best.plots.map(plot => plot.share.grower) == layout.order.map(share => "G{share}")
+
+  (survey, scale) = (job.survey(layout.normal), whole(10).pow(20))
+  for at, plot in best.plots {
+    (from, to) = (layout.lines[at], layout.lines[at + 1])
+    expect (small(plot.from.position), small(plot.to.position)) == (from, to)
+    expect (small(plot.to.direction.normal.x), small(plot.to.direction.normal.y)) == layout.normal
+
+    parcel = survey.parcel(from, to)
+    expect plot.area.equals(parcel.area)
+    expect plot.frontage.floor_times(scale) == parcel.road.times(scale).floor()
+    if plot.frontage.exact() is some(length) { expect length.equals(parcel.road) }
+    expect plot.to.stretches.flat_map(each => [each.from, each.to]).map(end => "{end.x} {end.y}")
+      == survey.fence_ends(to).map(end => "{end.x} {end.y}")
+  }
+
+  expected
+}
+
+// It's in millimetres on a national grid, and its east and west edges run 13 east for 180 north.
+pub fn paddock(weights: [Int]) -> Job {
+  Job {
+    corners: [
+      (412_305_117, 5_318_442_903),
+      (412_611_482, 5_318_420_771),
+      (412_624_482, 5_318_600_771),
+      (412_470_039, 5_318_561_208),
+      (412_322_017, 5_318_676_903),
+    ],
+    roads: [0, 1],
+    normals: [(180, -13), (13, 180)],
+    weights,
+    frontage: Fraction.of(25_000),
+  }
+}
+
+test "a surveyed paddock is divided exactly as the model divides it" {
+  expect compare_with_model(paddock(each([1, 1], [3, 2, 1], [7, 5, 5, 2]))).valid > 0
+}
+
+test "so is any surveyed field" (seed: u64) {
+  set_time_limit(120s)
+  _ = compare_with_model(Job.random(seed, 1 + Int(seed % 3)))
+}
+
+test "so are fields that between them give every verdict but no land" {
+  set_time_limit(120s)
+  verdicts = List.filled_by(120, seed => compare_with_model(Job.random(u64(seed), 2 + seed % 2)))
+  expect verdicts.count(verdict => verdict.valid > 0) > 20
+  expect verdicts.count(verdict => verdict.in_pieces > 0) > 20
+  expect verdicts.count(verdict => verdict.no_access > 0) > 20
+}
+
+test "a share too thin for one step gets no land in some of its places" {
+  verdict = compare_with_model(paddock([1, 1_000_000_000, 1_000_000_000]))
+  expect verdict.no_land > 0
+}
