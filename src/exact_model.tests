@@ -206,12 +206,13 @@ pub data Verdict {
 // Tries every order of `weights`, with each fence at most one step from its exact place.
 pub fn Verdict.try_all(edit self, survey: Survey, weights: [Int], frontage: Fraction) {
   positions = survey.positions().sorted()
-  var parcels = Map<(Int, Int), Parcel>()
+  var parcels = Map<(Int, Int), Parcel>(), places = Map<Text, List<Int>>()
   for order in orders(List.filled_by(weights.size, at => at)) {
     agreed = order.map(share => survey.area().mul(Fraction.of(weights[share], weights.sum())))
     var starts: List<List<Int>> = [[positions[0]]]
     for count in 1..agreed.size {
-      near = survey.positions_near(total(agreed[..count]))
+      area = total(agreed[..count])
+      near = places.get_or_insert_by("{area}", () => survey.positions_near(area))
       starts = starts.flat_map(start => near.map(position => start + [position]))
     }
 

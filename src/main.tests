@@ -1,5 +1,7 @@
 // These tests run the real main on a simulated machine.
 import server/scenarios { CommandResult, run_command, start_command }
+import ./printout { check_printed_division, printed_count }
+import ./surveys { Job, paddock }
 
 const meadow: [u8] = embed "../examples/meadow.txt"
 
@@ -96,5 +98,42 @@ test "lost output exits with 3" with scenarios {
     process = start_command("meadow.txt")
     process.close_output()
     expect process.wait_for_exit(1m) == 3
+  })
+}
+
+// Runs the command, and holds all that it prints to the exact model. Returns whether it divided the
+// field.
+fn check_printout(job: Job) -> Bool {
+  (ran, expected) = (run_command("", input: job.input()), job.verdict())
+  counts = ["valid", "no land", "separate pieces", "road frontage"].map(
+    ending => printed_count(ran.stdout, ending)
+  )
+  expect counts == [expected.valid, expected.no_land, expected.in_pieces, expected.no_access]
+  expect ran.stdout.contains("\nTried {counts.sum().with_commas()} division") and ran.stderr == ""
+
+  (layout, _) = expected.winner else {
+    expect ran.exit_code == 1 and ran.stdout.starts_with("No valid division was found.\nTried ")
+    return false
+  }
+
+  expect ran.exit_code == 0 and check_printed_division(job, ran.stdout) == layout
+  true
+}
+
+test "what's printed for a surveyed paddock is what its fences give" with scenarios {
+  set_time_limit(120s)
+  with_tool(() => { expect check_printout(paddock([6, 5, 4, 3, 2, 1])) })
+}
+
+test "and for any surveyed field" (seed: u64) with scenarios {
+  set_time_limit(120s)
+  with_tool(() => { _ = check_printout(Job.random(seed, 1 + Int(seed % 3))) })
+}
+
+test "and for fields of which many can be divided, and many can't" with scenarios {
+  set_time_limit(120s)
+  with_tool(() => {
+    divided = List.filled_by(80, seed => check_printout(Job.random(u64(1000 + seed), 2 + seed % 3)))
+    expect 20 < divided.count(was_divided => was_divided) < 70
   })
 }
