@@ -44,6 +44,10 @@ pub type Plot {
 // What every plot is measured against.
 pub data Terms { field_area: Fraction, least_frontage: Fraction }
 
+pub spec fn gives_access(frontage: Length, least: Fraction) -> Bool {
+  not frontage.is_zero() and frontage.reaches(least.top(), least.bottom())
+}
+
 pub fn Plot.new(
   sweep: Sweep,
   terms: Terms,
@@ -53,6 +57,7 @@ pub fn Plot.new(
 ) -> Plot {
   claim result.agreed.top() == share.part.top() * terms.field_area.top()
   claim result.agreed.bottom() == share.part.bottom() * terms.field_area.bottom()
+  claim result.has_access == gives_access(result.frontage, terms.least_frontage)
 
   agreed = share.part.mul(terms.field_area)
   area = to.area_behind.sub(from.area_behind)
