@@ -20,7 +20,24 @@ pub data Edge { from: Point, to: Point, is_road: Bool }
 pub fn Edge.step(self) -> Point { @to.minus(@from) }
 
 // The edges run anticlockwise, so the land is on the left of each.
-pub type Field { pub readonly edges: List<Edge>, pub readonly area: Fraction }
+pub type Field { pub readonly edges: List<Edge>, pub readonly area: Fraction } where area.sign() > 0
+  claim is_closed(@edges)
+  claim 2 * @area.top() == shoelace(@edges) * @area.bottom()
+
+// Each edge begins where the one before it ends, all the way round.
+pub spec fn is_closed(edges: [Edge]) -> Bool {
+  edges.size > 0
+    and edges[0].from == edges[edges.size - 1].to
+    and every at in 1..edges.size { edges[at].from == edges[at - 1].to }
+}
+
+// Twice the area inside a boundary, by the shoelace formula. It's negative for a clockwise one.
+pub spec fn shoelace(edges: [Edge]) -> Int { edges.sum(edge => edge.doubled_triangle()) }
+
+// Twice the area of the triangle that the edge makes with the origin.
+pub spec fn Edge.doubled_triangle(self) -> Int {
+  @from.x.value() * @to.y.value() - @from.y.value() * @to.x.value()
+}
 
 // The numbers are positions in the list of corners. Edge i runs from corner i to the next.
 pub type Flaw = too_few_corners | same_place(Size, Size) | edges_meet(Size, Size)
@@ -31,6 +48,11 @@ pub fn Field.new(corners: [Point], roads: Set<Int>) -> Field {
 
   var edges = List<Edge>(), places = Map<Point, Size>()
   for at, corner in corners {
+    invariant edges.size == at
+    invariant every i, edge in edges {
+      edge.from == corners[i] and edge.to == corners[(i + 1) % corners.size]
+    }
+
     if places.get(corner) is some(earlier) { fail Flaw.same_place(earlier, at) }
     places[corner] = at
     edges.push(Edge { from: corner, to: corners[(at + 1) % corners.size], is_road: roads.has(at) })
@@ -40,14 +62,19 @@ pub fn Field.new(corners: [Point], roads: Set<Int>) -> Field {
 
   area = signed_area(edges)
   if area.sign() > 0 { return Field { edges, area } }
-  Field {
-    edges: edges.reversed().map(edge => Edge { ..edge, from: edge.to, to: edge.from }),
-    area: area.neg(),
-  }
+  Field { edges: backwards(edges), area: area.neg() }
 }
 
-// The shoelace formula, which is negative for a clockwise boundary.
+fn backwards(edges: [Edge]) -> List<Edge> {
+  claim if is_closed(edges) { is_closed(result) }
+  claim shoelace(result) == -shoelace(edges)
+
+  edges.reversed().map(edge => Edge { ..edge, from: edge.to, to: edge.from })
+}
+
 fn signed_area(edges: [Edge]) -> Fraction {
+  claim result.top() == shoelace(edges) and result.bottom() == 2
+
   var doubled = Integer.from_int(0)
   for edge in edges { doubled = doubled.add(edge.from.cross(edge.to)) }
   Fraction.whole(doubled).over(Integer.from_int(2))

@@ -13,6 +13,10 @@ pub spec fn at_most(a: Fraction, b: Fraction) -> Bool {
   a.top() * b.bottom() <= b.top() * a.bottom()
 }
 
+pub spec fn is_same(a: Fraction, b: Fraction) -> Bool {
+  a.top() * b.bottom() == b.top() * a.bottom()
+}
+
 // `difference` is exactly `a` minus `b`.
 pub spec fn is_difference(difference: Fraction, a: Fraction, b: Fraction) -> Bool {
   difference.top() * a.bottom() * b.bottom()
@@ -39,7 +43,11 @@ pub fn Fraction.of(numerator: Int, denominator: Int = 1) -> Fraction {
 pub fn Fraction.add(self, other: Fraction) -> Fraction {
   claim result.top() * @bottom() * other.bottom()
     == (@top() * other.bottom() + other.top() * @bottom()) * result.bottom()
+  claim if @bottom() == other.bottom() {
+    result.bottom() == @bottom() and result.top() == @top() + other.top()
+  }
 
+  proof @denominator.equals_by_value(other.denominator)
   if @denominator == other.denominator {
     return Fraction { numerator: @numerator.add(other.numerator), denominator: copy @denominator }
   }
@@ -93,7 +101,7 @@ pub fn Fraction.is_below(self, other: Fraction) -> Bool {
 }
 
 pub fn Fraction.equals(self, other: Fraction) -> Bool {
-  claim result == (@top() * other.bottom() == other.top() * @bottom())
+  claim result == is_same(self, other)
 
   @numerator.mul(other.denominator).compare(other.numerator.mul(@denominator)) == 0
 }

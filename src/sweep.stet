@@ -2,9 +2,11 @@
 // by `Direction.turn`, so the fence is upright and its position is its x.
 import big { Integer }
 import ./direction { Direction, Spot }
-import ./field { Edge, Field, Point }
-import ./fraction { Fraction, at_most }
+import ./field { Edge, Field, Point, is_closed, shoelace }
+import ./fraction { Fraction, at_most, is_same }
 import ./length { Length }
+
+part proofs/sweep
 
 // An edge, with its ends in order of x, and then of y.
 type Span {
@@ -15,7 +17,10 @@ type Span {
 }
 
 fn Span.new(edge: Edge, direction: Direction) -> Span {
+  claim result.follows(edge, direction)
+
   (from, to) = (direction.turn(edge.from), direction.turn(edge.to))
+  proof turned_trapezoid(edge, direction, from, to)
   step = to.minus(from)
   is_forward = step.x.sign() > 0 or (step.x.is_zero() and step.y.sign() > 0)
   (low, high) = if is_forward { (from, to) } else { (to, from) }
@@ -63,25 +68,46 @@ pub type Sweep {
   pub readonly direction: Direction,
   pub readonly first: Integer,  // The position where the fence first touches the field.
   pub readonly last: Integer,   // The position where it leaves.
+  pub readonly field_area: ProofOnly<Fraction>,
   spans: List<Span>,
 }
+  claim every span in @spans { span.is_between(@first, @last) }
+  claim doubled_area(@spans) * @field_area.bottom() == 2 * scale_of(@direction) * @field_area.top()
 
 pub fn Sweep.new(field: Field, direction: Direction) -> Sweep {
+  claim result.direction == direction and result.field_area == field.area
+
   spans = field.edges.map(edge => Span(edge, direction))
   var first = spans[0].low.x, last = spans[0].high.x
-  for span in spans {
+  for at, span in spans {
+    invariant every passed in spans[..at] { passed.is_between(first, last) }
+
     if span.low.x.compare(first) < 0 { first = span.low.x }
     if span.high.x.compare(last) > 0 { last = span.high.x }
   }
 
-  Sweep { direction, first, last, spans }
+  proof spans_enclose_the_field(field.edges, direction, spans, spans.size)
+  Sweep { direction, first, last, field_area: proof_only(field.area), spans }
 }
 
 // The area of the field on the side of the fence that has the lower positions.
 pub fn Sweep.area_behind(self, position: Integer) -> Fraction {
+  // The fence starts with none of the field behind it, and ends with all of it.
+  claim if position == @first { result.top() == 0 }
+  claim if position == @last { is_same(result, @field_area) }
+
   // The whole terms are kept apart, so that they aren't each multiplied by a long denominator.
   var passed = Fraction.of(0), crossed = Fraction.of(0)
-  for span in @spans {
+  for at, span in @spans {
+    invariant if position == @first or position == @last {
+      crossed.top() == 0 and crossed.bottom() == 1
+    }
+
+    invariant if position == @first { passed.top() == 0 }
+    invariant if position == @last {
+      passed.top() == doubled_area(@spans[..at]) and passed.bottom() == 1
+    }
+
     if position.compare(span.low.x) <= 0 { continue }
     under = span.doubled_area_behind(position)
     edit sum = if position.compare(span.high.x) >= 0 { passed } else { crossed }
