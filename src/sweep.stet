@@ -38,6 +38,11 @@ fn Span.height_at(self, position: Integer) -> Fraction {
 
 // Twice the area between the x axis and the part of the span that's behind `position`.
 fn Span.doubled_area_behind(self, position: Integer) -> Fraction {
+  claim if position.value() >= @high.x.value() {
+    result.bottom() == 1
+      and @doubled_trapezoid() == if @is_forward { -result.top() } else { result.top() }
+  }
+
   if position.compare(@high.x) >= 0 { return Fraction.whole(@low.y.add(@high.y).mul(@width())) }
   @height_at(position).add(Fraction.whole(@low.y)).times(position.sub(@low.x))
 }
@@ -71,6 +76,7 @@ pub type Sweep {
   pub readonly field_area: ProofOnly<Fraction>,
   spans: List<Span>,
 }
+  claim @field_area.top() > 0 and @first.value() <= @last.value()
   claim every span in @spans { span.is_between(@first, @last) }
   claim doubled_area(@spans) * @field_area.bottom() == 2 * scale_of(@direction) * @field_area.top()
 
@@ -108,6 +114,12 @@ pub fn Sweep.area_behind(self, position: Integer) -> Fraction {
       passed.top() == doubled_area(@spans[..at]) and passed.bottom() == 1
     }
 
+    // These two steps save the prover a long search.
+    prove doubled_area(@spans[..at + 1]) == doubled_area(@spans[..at]) + span.doubled_trapezoid()
+    prove if position == @last and position.value() <= span.low.x.value() {
+      span.doubled_trapezoid() == 0
+    }
+
     if position.compare(span.low.x) <= 0 { continue }
     under = span.doubled_area_behind(position)
     edit sum = if position.compare(span.high.x) >= 0 { passed } else { crossed }
@@ -117,9 +129,23 @@ pub fn Sweep.area_behind(self, position: Integer) -> Fraction {
   passed.add(crossed).over(@direction.area_scale().mul_int(2))
 }
 
+// The fence has exactly `area` behind it after the first of these neighbouring positions, and no
+// later than the second. If that's right on the second, the position after it is in reach too.
+pub spec fn Sweep.are_near(self, positions: [Integer], area: Fraction) -> Bool {
+  2 <= positions.size <= 3
+    and every at, position in positions { position.value() == positions[0].value() + at }
+    and if @area_behind(positions[0]) returns less and @area_behind(positions[1]) returns more {
+      not at_most(area, less)
+        and at_most(area, more)
+        and (positions.size == 3) == is_same(more, area)
+    }
+}
+
 // Returns the whole positions that are at most one step from where the fence would have exactly
 // `area` behind it. That has to be some of the field, and not all.
 pub fn Sweep.positions_near(self, area: Fraction) -> List<Integer> {
+  claim if area.top() > 0 and at_most(area, @field_area) { @are_near(result, area) }
+
   reached = @first_position_with(area)
   var positions: List<Integer> = [reached.sub_int(1), reached]
   if @area_behind(reached).equals(area) { positions.push(reached.add_int(1)) }
@@ -127,12 +153,28 @@ pub fn Sweep.positions_near(self, area: Fraction) -> List<Integer> {
 }
 
 fn Sweep.first_position_with(self, area: Fraction) -> Integer {
+  claim if result.sub_int(1) returns before {
+    if @area_behind(before) returns less and @area_behind(result) returns more {
+      if area.top() > 0 and at_most(area, @field_area) {
+        not at_most(area, less) and at_most(area, more)
+      }
+    }
+  }
+
   var short = @first, enough = @last
   while short.add_int(1).compare(enough) < 0 {
+    invariant short.value() <= enough.value()
+    invariant short == @first
+      or (@area_behind(short) returns _ and not at_most(area, @area_behind(short)))
+    invariant enough == @last
+      or (@area_behind(enough) returns _ and at_most(area, @area_behind(enough)))
+
     middle = short.add(enough).shr(1)
     if @area_behind(middle).is_below(area) { short = middle } else { enough = middle }
   }
 
+  proof short.equals_by_value(enough)
+  proof short.equals_by_value(enough.sub_int(1))
   enough
 }
 
