@@ -1,7 +1,7 @@
 // One way to divide the field, and the rules that it has to meet.
 import big { Integer }
 import ./direction { Direction }
-import ./fraction { Fraction, at_most, at_most_is_transitive, is_difference }
+import ./fraction { Fraction, add_up_to, at_most, at_most_is_transitive, is_difference, one_more }
 import ./length { Length }
 import ./sweep { Stretch, Sweep }
 
@@ -16,6 +16,9 @@ pub data Line {
 }
 
 pub fn Line.at(sweep: Sweep, position: Integer) -> Line {
+  claim result.direction == sweep.direction and result.position == position
+  claim result.area_behind == sweep.area_behind(position)
+
   Line {
     direction: sweep.direction,
     position,
@@ -67,7 +70,40 @@ pub fn Plot.new(
 }
 
 // The plots in order across the field.
-pub data Division { plots: List<Frozen<Plot>> } where plots.size > 0
+pub type Division { pub readonly plots: List<Frozen<Plot>> } where plots.size > 0
+  claim fit_together(@plots)
+
+// Each plot begins where the last one ends, all the lines are parallel, and nobody has two plots.
+pub spec fn fit_together(plots: [Frozen<Plot>]) -> Bool {
+  every at, plot in plots {
+    (at == 0 or plot.from == plots[at - 1].to)
+      and plot.from.direction == plots[0].from.direction
+      and plot.to.direction == plots[0].from.direction
+      and every earlier in plots[..at] { earlier.share.grower != plot.share.grower }
+  }
+}
+
+pub fn Division.new(take plots: List<Frozen<Plot>>) -> Division {
+  proved require fit_together(plots)
+  claim result.plots == old plots
+
+  Division { plots }
+}
+
+pub spec fn Division.direction(self) -> Direction { @plots[0].from.direction }
+
+pub spec fn areas(plots: [Frozen<Plot>]) -> [Fraction] { plots.map(plot => plot.area) }
+
+// If nothing is behind the first line, the plots as far as any line add up to what's behind that.
+pub proof fn no_land_is_lost(division: Division, count: Int) {
+  require division.plots[0].from.area_behind.top() == 0 and 1 <= count <= division.plots.size
+  claim add_up_to(areas(division.plots[..count]), division.plots[count - 1].to.area_behind)
+
+  (earlier, last) = (division.plots[..count - 1], division.plots[count - 1])
+  if count > 1 { no_land_is_lost(division, count - 1) }
+  one_more(areas(earlier), last.from.area_behind, last.area, last.to.area_behind)
+  prove areas(division.plots[..count]) == areas(earlier) + [last.area]
+}
 
 // The largest shortage among the first `count` plots.
 spec fn Division.worst_among(self, count: Int) -> Fraction {

@@ -65,5 +65,5 @@ pub fn division_of(
     plots.push(Frozen.of(Plot(sweep, terms, share, lines[at], lines[at + 1])))
   }
 
-  Division { plots }
+  Division(plots)
 }

@@ -23,6 +23,45 @@ pub spec fn is_difference(difference: Fraction, a: Fraction, b: Fraction) -> Boo
     == (a.top() * b.bottom() - b.top() * a.bottom()) * difference.bottom()
 }
 
+// The total of some fractions, for claims.
+pub spec data Sum { top: Int, bottom: Int }
+
+pub spec fn sum_of(fractions: [Fraction]) -> Sum {
+  claim result.bottom > 0
+
+  last = fractions.last() else return Sum { top: 0, bottom: 1 }
+  earlier = sum_of(fractions[..fractions.size - 1])
+  Sum {
+    top: earlier.top * last.bottom() + last.top() * earlier.bottom,
+    bottom: earlier.bottom * last.bottom(),
+  }
+}
+
+pub spec fn add_up_to(fractions: [Fraction], whole: Fraction) -> Bool {
+  sum_of(fractions).top * whole.bottom() == whole.top() * sum_of(fractions).bottom
+}
+
+// A running total stays right if each fraction is the difference that it makes.
+pub proof fn one_more(fractions: [Fraction], before: Fraction, next: Fraction, after: Fraction) {
+  require add_up_to(fractions, before) and is_difference(next, after, before)
+  claim add_up_to(fractions + [next], after)
+
+  sum = sum_of(fractions)
+  prove (fractions + [next])[..fractions.size] == fractions
+  big.multiply_both_sides(
+    sum.bottom,
+    next.top() * after.bottom() * before.bottom(),
+    (after.top() * before.bottom() - before.top() * after.bottom()) * next.bottom(),
+  )
+  big.multiply_both_sides(
+    next.bottom() * after.bottom(),
+    sum.top * before.bottom(),
+    before.top() * sum.bottom,
+  )
+  prove before.bottom() * ((sum.top * next.bottom() + next.top() * sum.bottom) * after.bottom())
+    == before.bottom() * (after.top() * sum.bottom * next.bottom())
+}
+
 pub proof fn at_most_is_transitive(a: Fraction, b: Fraction, c: Fraction) {
   claim if at_most(a, b) and at_most(b, c) { at_most(a, c) }
 }
@@ -127,8 +166,18 @@ pub fn divide_down(dividend: Integer, divisor: Integer) -> Integer {
 }
 
 pub fn total(fractions: [Fraction]) -> Fraction {
+  claim add_up_to(fractions, result)
+
   var sum = Fraction.of(0)
-  for each in fractions { sum = sum.add(each) }
+  for at, each in fractions {
+    invariant add_up_to(fractions[..at], sum)
+
+    spec before = sum
+    sum = sum.add(each)
+    proof one_more(fractions[..at], before, each, sum)
+    prove fractions[..at + 1] == fractions[..at] + [each]
+  }
+
   sum
 }
 

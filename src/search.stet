@@ -1,15 +1,23 @@
 // Tries every direction and every order of the shares, with each fence at each whole position
 // that's at most one step from its exact place.
+import big { Integer }
 import ./contest { Contest }
 import ./direction { Direction }
-import ./division { Division, Line, Plot, Share, Terms }
+import ./division { Division, Line, Plot, Share, Terms, fit_together }
 import ./field { Field }
 import ./fraction { Fraction, total }
 import ./sweep { Sweep }
 
+part candidates, proofs/search
+
 pub const max_shares = 6
 
-pub type Shares = List<Share> where 1 <= it.size <= max_shares, makes_a_whole(it)
+pub type Shares = List<Share>
+  where 1 <= it.size <= max_shares,
+    makes_a_whole(it),
+    every at, share in it {
+      every earlier in it[..at] { earlier.grower != share.grower }
+    }
 
 pub fn total_part(shares: [Share]) -> Fraction { total(shares.map(share => share.part)) }
 
@@ -24,8 +32,12 @@ pub data Request {
 }
 
 pub fn divide(request: Request) -> Contest {
+  claim every division in result.tried { is_candidate(request, division) }
+
   var contest = Contest()
   for direction in request.directions {
+    invariant every division in contest.tried { is_candidate(request, division) }
+
     var search = Search(request, direction)
     search.extend(0, 0, edit contest)
   }
@@ -47,6 +59,7 @@ fn has_share(group: Group, share: Size) -> Bool { (group >> share) & 1 == 1 }
 // The search in one direction. A fence's place depends on which shares are behind it, and not on
 // their order, so most lines and plots are used by many divisions and are only worked out once.
 type Search {
+  request: ProofOnly<Request>,
   sweep: Sweep,
   terms: Terms,
   shares: Shares,
@@ -54,39 +67,80 @@ type Search {
   known_plots: Map<PlotKey, Frozen<Plot>> = Map(),
   chosen: List<Frozen<Plot>> = [],  // The plots so far of the division that's being built.
 }
+  claim is_sweep_for(@request, @sweep)
+    and @shares == @request.shares
+    and @terms == terms_of(@request)
+  claim are_lines_for(@request, @sweep, @lines)
+  claim every key, plot in @known_plots { is_plot_for(@request, @sweep, @lines, key, plot) }
 
 // `from` and `to` are positions in the lists of lines for `behind`, without and with `share`.
 type PlotKey { behind: Group, share: Size, from: Size, to: Size }
 
 fn Search.new(request: Request, direction: Direction) -> Search {
+  proved require request.directions.has(direction)
+  claim result.request == request and result.sweep.direction == direction and result.chosen == []
+  claim result.has_come_to(0, 0)
+
   sweep = Sweep(request.field, direction)
   terms = Terms { field_area: request.field.area, least_frontage: request.least_frontage }
   lines = List.filled_by(1 << request.shares.size, group => lines_after(group, request, sweep))
-  Search { sweep, terms, shares: request.shares, lines }
+  proof the_first_line(request, sweep, lines)
+  Search { request: proof_only(request), sweep, terms, shares: request.shares, lines }
 }
 
 fn lines_after(group: Group, request: Request, sweep: Sweep) -> List<Frozen<Line>> {
+  claim are_lines_after(members(group, request.shares), request, sweep, result)
+
   var behind = List<Share>()
   for at, share in request.shares {
+    invariant behind == members(group, request.shares[..at])
+
     if has_share(group, at) { behind.push(share) }
   }
 
-  if behind.is_empty() { return [Frozen.of(Line.at(sweep, sweep.first))] }
-  if behind.size == request.shares.size { return [Frozen.of(Line.at(sweep, sweep.last))] }
+  stops_after(behind, request, sweep).map(position => Frozen.of(Line.at(sweep, position)))
+}
 
-  positions = sweep.positions_near(total_part(behind).mul(request.field.area))
-  positions.map(position => Frozen.of(Line.at(sweep, position)))
+// The positions that are tried for a line that has the shares `behind` on its lower side.
+fn stops_after(behind: [Share], request: Request, sweep: Sweep) -> List<Integer> {
+  claim if behind.is_empty() { result == [sweep.first] }
+  claim if behind.size == request.shares.size { result == [sweep.last] }
+
+  if behind.is_empty() { return [sweep.first] }
+  if behind.size == request.shares.size { return [sweep.last] }
+  sweep.positions_near(total_part(behind).mul(request.field.area))
 }
 
 // Enters every division that begins with the chosen plots, which end at `lines[behind][from]`.
 fn Search.extend(edit self, behind: Group, from: Size, edit contest: Contest) {
-  if @chosen.size == @shares.size { return contest.enter(Division { plots: @chosen }) }
+  proved require @has_come_to(behind, from)
+  claim identical(self, Search { ..old self, known_plots: @known_plots })
+  claim every division in contest.tried {
+    (old contest.tried).has(division) or is_candidate(@request, division)
+  }
+
+  if @chosen.size == @shares.size {
+    proof a_start_fits_together(@request, @sweep, @chosen)
+    return contest.enter(Division(@chosen))
+  }
 
   for share in 0..@shares.size {
+    invariant identical(self, Search { ..old self, known_plots: @known_plots })
+    invariant every division in contest.tried {
+      (old contest.tried).has(division) or is_candidate(@request, division)
+    }
+
     if has_share(behind, share) { continue }
     grown = behind | (1 << share)
     for to in 0..@lines[grown].size {
-      plot = @plot(PlotKey { behind, share, from, to })
+      invariant identical(self, Search { ..old self, known_plots: @known_plots })
+      invariant every division in contest.tried {
+        (old contest.tried).has(division) or is_candidate(@request, division)
+      }
+
+      key = PlotKey { behind, share, from, to }
+      plot = @plot(key)
+      proof the_plot_may_follow(self, key, plot)
       @chosen.push(plot)
       @extend(grown, to, edit contest)
       _ = @chosen.pop()
@@ -95,6 +149,9 @@ fn Search.extend(edit self, behind: Group, from: Size, edit contest: Contest) {
 }
 
 fn Search.plot(edit self, key: PlotKey) -> Frozen<Plot> {
+  claim identical(self, Search { ..old self, known_plots: @known_plots })
+  claim is_plot_for(@request, @sweep, @lines, key, result)
+
   if @known_plots.get(key) is some(known) { return known }
 
   from = @lines[key.behind][key.from]
