@@ -3,12 +3,14 @@
 import big { Integer }
 import ./contest { Contest }
 import ./direction { Direction }
-import ./division { Division, Line, Plot, Share, Terms, fit_together }
+import ./division {
+  Division, Line, Plot, Share, Terms, areas, fit_together, gives_access, is_valid, no_land_is_lost,
+}
 import ./field { Field }
-import ./fraction { Fraction, total }
+import ./fraction { Fraction, add_up_to, at_most, is_same, sum_of, total }
 import ./sweep { Sweep }
 
-part candidates, proofs/search
+part candidates, promises, proofs/search, proofs/promises
 
 pub const max_shares = 6
 
@@ -33,6 +35,7 @@ pub data Request {
 
 pub fn divide(request: Request) -> Contest {
   claim every division in result.tried { is_candidate(request, division) }
+  claim if result.winner is some(best) { keeps_the_promises(request, best) }
 
   var contest = Contest()
   for direction in request.directions {
@@ -42,12 +45,7 @@ pub fn divide(request: Request) -> Contest {
     search.extend(0, 0, edit contest)
   }
 
-  // The plots are measured by the moving fence, and the field by its corners.
-  if contest.winner is some(best) {
-    shared_out = total(best.plots.map(plot => plot.area))
-    if not shared_out.equals(request.field.area) { panic("the plots don't add up to the field") }
-  }
-
+  proof if contest.winner is some(best) { a_valid_candidate_keeps_the_promises(request, best) }
   contest
 }
 
