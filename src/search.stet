@@ -10,7 +10,7 @@ import ./field { Field }
 import ./fraction { Fraction, add_up_to, at_most, is_same, sum_of, total }
 import ./sweep { Sweep }
 
-part candidates, promises, proofs/search, proofs/promises
+part candidates, promises, proofs/search, proofs/coverage, proofs/promises
 
 pub const max_shares = 6
 
@@ -25,24 +25,30 @@ pub fn total_part(shares: [Share]) -> Fraction { total(shares.map(share => share
 
 fn makes_a_whole(shares: [Share]) -> Bool { total_part(shares).equals(Fraction.of(1)) }
 
+pub type Directions = List<Direction>
+  where every at, direction in it { not it[..at].has(direction) }
+
 // What the growers ask for.
-pub data Request {
-  field: Field,
-  directions: List<Direction>,
-  shares: Shares,
-  least_frontage: Fraction,
-}
+pub data Request { field: Field, directions: Directions, shares: Shares, least_frontage: Fraction }
 
 pub fn divide(request: Request) -> Contest {
-  claim every division in result.tried { is_candidate(request, division) }
+  // It tries every candidate and nothing else, once each, in the order that settles ties.
+  claim every division: Division {
+    result.tried.has(division) == is_candidate(request, division)
+  }
+
+  claim are_in_order(request, result.tried)
+
   claim if result.winner is some(best) { keeps_the_promises(request, best) }
 
   var contest = Contest()
-  for direction in request.directions {
-    invariant every division in contest.tried { is_candidate(request, division) }
+  for at, direction in request.directions {
+    invariant covers_directions(request, contest.tried, at)
 
+    spec earlier = contest.tried
     var search = Search(request, direction)
     search.extend(0, 0, edit contest)
+    proof one_more_direction(request, search.sweep, at, earlier, since(earlier, contest.tried))
   }
 
   proof if contest.winner is some(best) { a_valid_candidate_keeps_the_promises(request, best) }
@@ -103,6 +109,7 @@ fn lines_after(group: Group, request: Request, sweep: Sweep) -> List<Frozen<Line
 fn stops_after(behind: [Share], request: Request, sweep: Sweep) -> List<Integer> {
   claim if behind.is_empty() { result == [sweep.first] }
   claim if behind.size == request.shares.size { result == [sweep.last] }
+  claim is_rising(result)
 
   if behind.is_empty() { return [sweep.first] }
   if behind.size == request.shares.size { return [sweep.last] }
@@ -113,37 +120,67 @@ fn stops_after(behind: [Share], request: Request, sweep: Sweep) -> List<Integer>
 fn Search.extend(edit self, behind: Group, from: Size, edit contest: Contest) {
   proved require @has_come_to(behind, from)
   claim identical(self, Search { ..old self, known_plots: @known_plots })
-  claim every division in contest.tried {
-    (old contest.tried).has(division) or is_candidate(@request, division)
-  }
+  claim (old contest.tried).is_prefix_of(contest.tried)
+  claim covers(@request, @sweep, @chosen, since(old contest.tried, contest.tried))
 
+  spec (request, sweep, start, before) = (@request, @sweep, @chosen, contest.tried)
   if @chosen.size == @shares.size {
-    proof a_start_fits_together(@request, @sweep, @chosen)
-    return contest.enter(Division(@chosen))
+    proof a_start_fits_together(request, sweep, start)
+    division = Division(@chosen)
+    proof a_whole_division_covers_itself(request, sweep, division)
+    return contest.enter(division)
   }
 
+  proof shares_are_placed_one_by_one(request, sweep, start)
   for share in 0..@shares.size {
     invariant identical(self, Search { ..old self, known_plots: @known_plots })
-    invariant every division in contest.tried {
-      (old contest.tried).has(division) or is_candidate(@request, division)
+    invariant before.is_prefix_of(contest.tried)
+    invariant covers_so_far(request, sweep, start, since(before, contest.tried), share, [])
+
+    if has_share(behind, share) {
+      proof a_placed_share_is_skipped(request, sweep, start, since(before, contest.tried), share)
+      continue
     }
 
-    if has_share(behind, share) { continue }
     grown = behind | (1 << share)
+    spec stops = positions_of(@lines[grown])
     for to in 0..@lines[grown].size {
       invariant identical(self, Search { ..old self, known_plots: @known_plots })
-      invariant every division in contest.tried {
-        (old contest.tried).has(division) or is_candidate(@request, division)
-      }
+      invariant before.is_prefix_of(contest.tried)
+      invariant covers_so_far(
+        request,
+        sweep,
+        start,
+        since(before, contest.tried),
+        share,
+        stops[..to],
+      )
 
       key = PlotKey { behind, share, from, to }
       plot = @plot(key)
       proof the_plot_may_follow(self, key, plot)
+      spec (next, earlier) = (plot, contest.tried)
       @chosen.push(plot)
       @extend(grown, to, edit contest)
       _ = @chosen.pop()
+      proof one_more_stop(
+        request,
+        sweep,
+        start,
+        next,
+        share,
+        stops,
+        to,
+        since(before, earlier),
+        since(earlier, contest.tried),
+      )
+      proof since_in_two_steps(before, earlier, contest.tried)
     }
+
+    proof no_other_stop(self, behind, from, share, since(before, contest.tried))
   }
+
+  proof no_other_share(request, sweep, start, since(before, contest.tried))
 }
 
 fn Search.plot(edit self, key: PlotKey) -> Frozen<Plot> {

@@ -145,6 +145,7 @@ pub spec fn Sweep.are_near(self, positions: [Integer], area: Fraction) -> Bool {
 // `area` behind it. That has to be some of the field, and not all.
 pub fn Sweep.positions_near(self, area: Fraction) -> List<Integer> {
   claim if area.top() > 0 and at_most(area, @field_area) { @are_near(result, area) }
+  claim every at, position in result { position.value() == result[0].value() + at }
 
   reached = @first_position_with(area)
   var positions: List<Integer> = [reached.sub_int(1), reached]

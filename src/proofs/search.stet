@@ -16,6 +16,8 @@ spec fn members(group: Group, shares: [Share]) -> [Share] {
   if has_share(group, shares.size - 1) { earlier + [last] } else { earlier }
 }
 
+spec fn positions_of(lines: [Frozen<Line>]) -> [Integer] { lines.map(line => line.position) }
+
 spec fn are_lines_after(
   behind: [Share],
   request: Request,
@@ -24,7 +26,7 @@ spec fn are_lines_after(
 ) -> Bool {
   behind.size <= max_shares
     and stops_after(behind, request, sweep) returns _
-    and stops_after(behind, request, sweep) == lines.map(line => line.position)
+    and stops_after(behind, request, sweep) == positions_of(lines)
     and every line in lines { is_line_of(sweep, line) }
 }
 
@@ -97,6 +99,8 @@ proof fn the_plot_may_follow(search: Search, key: PlotKey, plot: Frozen<Plot>) {
   require is_plot_for(search.request, search.sweep, search.lines, key, plot)
   require not has_share(key.behind, key.share)
   claim search.could_be_at(search.chosen + [plot], with_share(key.behind, key.share), key.to)
+  claim may_follow(search.request, search.sweep, search.chosen, plot)
+  claim is_rising(positions_of(search.lines[with_share(key.behind, key.share)]))
 
   (grown, longer) = (with_share(key.behind, key.share), search.chosen + [plot])
   prove is_group_of(grown, search.shares, longer)
