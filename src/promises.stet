@@ -5,6 +5,7 @@ part of search
 pub spec fn keeps_the_promises(request: Request, division: Division) -> Bool {
   shares_out_the_field(request, division)
     and follows_a_listed_direction(request, division)
+    and has_fences_near_their_exact_places(request, division)
     and every plot in division.plots { treats_its_grower_fairly(request, plot) }
 }
 
@@ -24,6 +25,33 @@ spec fn follows_a_listed_direction(request: Request, division: Division) -> Bool
   }
 }
 
+spec fn has_fences_near_their_exact_places(request: Request, division: Division) -> Bool {
+  Sweep(request.field, division.direction()) returns _ and every count in 1..division.plots.size {
+    any stops: List<Integer> {
+      stops.has(division.plots[count - 1].to.position)
+        and are_near_for(
+          placed(request.shares, division.plots[..count]),
+          request,
+          Sweep(request.field, division.direction()),
+          stops,
+        )
+    }
+  }
+}
+
+// These are the whole positions around the place that would give the shares `behind` exactly what
+// was agreed.
+spec fn are_near_for(behind: [Share], request: Request, sweep: Sweep, stops: [Integer]) -> Bool {
+  any area: Fraction {
+    is_agreed_for(behind, request, area) and sweep.are_near(stops, area)
+  }
+}
+
+spec fn is_agreed_for(shares: [Share], request: Request, area: Fraction) -> Bool {
+  area.top() * part_for(shares).bottom * request.field.area.bottom()
+    == part_for(shares).top * request.field.area.top() * area.bottom()
+}
+
 // The plot has land and the frontage that was asked for, and its shortage is counted from its share
 // of this field.
 spec fn treats_its_grower_fairly(request: Request, plot: Plot) -> Bool {
@@ -31,4 +59,10 @@ spec fn treats_its_grower_fairly(request: Request, plot: Plot) -> Bool {
     and gives_access(plot.frontage, request.least_frontage)
     and plot.agreed.top() == plot.share.part.top() * request.field.area.top()
     and plot.agreed.bottom() == plot.share.part.bottom() * request.field.area.bottom()
+}
+
+// Its worst shortage is smaller, or it's the same and it wins the tie.
+pub spec fn beats(request: Request, one: Division, other: Division) -> Bool {
+  at_most(one.worst(), other.worst())
+    and if at_most(other.worst(), one.worst()) { comes_before(request, one, other) }
 }

@@ -7,7 +7,7 @@ import ./division {
   Division, Line, Plot, Share, Terms, areas, fit_together, gives_access, is_valid, no_land_is_lost,
 }
 import ./field { Field }
-import ./fraction { Fraction, add_up_to, at_most, is_same, sum_of, total }
+import ./fraction { Fraction, Sum, add_up_to, at_most, is_same, sum_of, total }
 import ./sweep { Sweep }
 
 part candidates, promises, proofs/search, proofs/coverage, proofs/promises
@@ -21,9 +21,19 @@ pub type Shares = List<Share>
       every earlier in it[..at] { earlier.grower != share.grower }
     }
 
-pub fn total_part(shares: [Share]) -> Fraction { total(shares.map(share => share.part)) }
+spec fn part_for(shares: [Share]) -> Sum { sum_of(shares.map(share => share.part)) }
 
-fn makes_a_whole(shares: [Share]) -> Bool { total_part(shares).equals(Fraction.of(1)) }
+pub fn total_part(shares: [Share]) -> Fraction {
+  claim result.top() * part_for(shares).bottom == part_for(shares).top * result.bottom()
+
+  total(shares.map(share => share.part))
+}
+
+fn makes_a_whole(shares: [Share]) -> Bool {
+  claim result == (part_for(shares).top == part_for(shares).bottom)
+
+  total_part(shares).equals(Fraction.of(1))
+}
 
 pub type Directions = List<Direction>
   where every at, direction in it { not it[..at].has(direction) }
@@ -40,6 +50,11 @@ pub fn divide(request: Request) -> Contest {
   claim are_in_order(request, result.tried)
 
   claim if result.winner is some(best) { keeps_the_promises(request, best) }
+  claim every division: Division {
+    if is_candidate(request, division) and is_valid(division) {
+      result.winner is some(best) and (best == division or beats(request, best, division))
+    }
+  }
 
   var contest = Contest()
   for at, direction in request.directions {
@@ -52,6 +67,7 @@ pub fn divide(request: Request) -> Contest {
   }
 
   proof if contest.winner is some(best) { a_valid_candidate_keeps_the_promises(request, best) }
+  proof the_winner_beats_the_rest(request, contest)
   contest
 }
 
@@ -110,10 +126,19 @@ fn stops_after(behind: [Share], request: Request, sweep: Sweep) -> List<Integer>
   claim if behind.is_empty() { result == [sweep.first] }
   claim if behind.size == request.shares.size { result == [sweep.last] }
   claim is_rising(result)
+  claim if behind.size < request.shares.size
+      and is_some_of_the_field(behind)
+      and sweep.field_area == request.field.area {
+    are_near_for(behind, request, sweep, result)
+  }
 
   if behind.is_empty() { return [sweep.first] }
   if behind.size == request.shares.size { return [sweep.last] }
-  sweep.positions_near(total_part(behind).mul(request.field.area))
+
+  area = total_part(behind).mul(request.field.area)
+  prove is_agreed_for(behind, request, area)
+  proof an_agreed_area_is_within_the_field(behind, request, area)
+  sweep.positions_near(area)
 }
 
 // Enters every division that begins with the chosen plots, which end at `lines[behind][from]`.
