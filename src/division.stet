@@ -102,7 +102,6 @@ pub proof fn no_land_is_lost(division: Division, count: Int) {
   (earlier, last) = (division.plots[..count - 1], division.plots[count - 1])
   if count > 1 { no_land_is_lost(division, count - 1) }
   one_more(areas(earlier), last.from.area_behind, last.area, last.to.area_behind)
-  prove areas(division.plots[..count]) == areas(earlier) + [last.area]
 }
 
 // The largest shortage among the first `count` plots.
@@ -132,6 +131,7 @@ pub fn Division.worst_shortage(self) -> Fraction {
 
   var worst = 0
   for at in 1..@plots.size {
+    // `worst` is the plot with the largest shortage so far.
     invariant 0 <= worst < at and @plots[worst].shortage == @worst_among(at)
 
     if @plots[worst].shortage.is_below(@plots[at].shortage) { worst = at }

@@ -53,11 +53,6 @@ pub proof fn one_more(fractions: [Fraction], before: Fraction, next: Fraction, a
     next.top() * after.bottom() * before.bottom(),
     (after.top() * before.bottom() - before.top() * after.bottom()) * next.bottom(),
   )
-  big.multiply_both_sides(
-    next.bottom() * after.bottom(),
-    sum.top * before.bottom(),
-    before.top() * sum.bottom,
-  )
   prove before.bottom() * ((sum.top * next.bottom() + next.top() * sum.bottom) * after.bottom())
     == before.bottom() * (after.top() * sum.bottom * next.bottom())
 }
@@ -170,12 +165,9 @@ pub fn total(fractions: [Fraction]) -> Fraction {
 
   var sum = Fraction.of(0)
   for at, each in fractions {
-    invariant add_up_to(fractions[..at], sum)
-
     spec before = sum
     sum = sum.add(each)
     proof one_more(fractions[..at], before, each, sum)
-    prove fractions[..at + 1] == fractions[..at] + [each]
   }
 
   sum

@@ -136,7 +136,6 @@ fn stops_after(behind: [Share], request: Request, sweep: Sweep) -> List<Integer>
   if behind.size == request.shares.size { return [sweep.last] }
 
   area = total_part(behind).mul(request.field.area)
-  prove is_agreed_for(behind, request, area)
   proof an_agreed_area_is_within_the_field(behind, request, area)
   sweep.positions_near(area)
 }
@@ -159,7 +158,8 @@ fn Search.extend(edit self, behind: Group, from: Size, edit contest: Contest) {
   proof shares_are_placed_one_by_one(request, sweep, start)
   for share in 0..@shares.size {
     invariant identical(self, Search { ..old self, known_plots: @known_plots })
-    invariant before.is_prefix_of(contest.tried)
+
+    // Every division whose next plot is for an earlier share has been entered, and no other.
     invariant covers_so_far(request, sweep, start, since(before, contest.tried), share, [])
 
     if has_share(behind, share) {
@@ -170,8 +170,6 @@ fn Search.extend(edit self, behind: Group, from: Size, edit contest: Contest) {
     grown = behind | (1 << share)
     spec stops = positions_of(@lines[grown])
     for to in 0..@lines[grown].size {
-      invariant identical(self, Search { ..old self, known_plots: @known_plots })
-      invariant before.is_prefix_of(contest.tried)
       invariant covers_so_far(
         request,
         sweep,
@@ -199,7 +197,6 @@ fn Search.extend(edit self, behind: Group, from: Size, edit contest: Contest) {
         since(before, earlier),
         since(earlier, contest.tried),
       )
-      proof since_in_two_steps(before, earlier, contest.tried)
     }
 
     proof no_other_stop(self, behind, from, share, since(before, contest.tried))

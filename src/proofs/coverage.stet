@@ -9,12 +9,6 @@ spec fn since(before: [Division], now: [Division]) -> [Division] {
   now[min(before.size, now.size)..]
 }
 
-proof fn since_in_two_steps(before: [Division], between: [Division], now: [Division]) {
-  require before.is_prefix_of(between) and between.is_prefix_of(now)
-  claim before.is_prefix_of(now)
-    and since(before, now) == since(before, between) + since(between, now)
-}
-
 spec fn is_rising(stops: [Integer]) -> Bool {
   every at, stop in stops {
     every earlier in stops[..at] { earlier.value() < stop.value() }
@@ -71,15 +65,6 @@ spec fn covers_directions(request: Request, tried: [Division], count: Int) -> Bo
   }
 }
 
-proof fn joined_in_order(request: Request, earlier: [Division], later: [Division]) {
-  require are_in_order(request, earlier) and are_in_order(request, later)
-  require every one in earlier {
-    every other in later { comes_before(request, one, other) }
-  }
-
-  claim are_in_order(request, earlier + later)
-}
-
 proof fn a_whole_division_covers_itself(request: Request, sweep: Sweep, division: Division) {
   require completes(request, sweep, division.plots, division)
   claim covers(request, sweep, division.plots, [division])
@@ -91,8 +76,6 @@ proof fn the_next_plot_follows(request: Request, sweep: Sweep, start: [Frozen<Pl
     if completes(request, sweep, start, division) {
       may_follow(request, sweep, start, division.plots[start.size])
     }
-  } by {
-    prove division.plots[..start.size] == start
   }
 }
 
@@ -129,10 +112,8 @@ proof fn one_more_stop(
   require covers(request, sweep, start + [plot], later)
   claim covers_so_far(request, sweep, start, earlier + later, share, stops[..at + 1])
 
-  prove start.size < request.shares.size
   prove rank(request.shares, plot.share) == share
 
-  the_next_plot_follows(request, sweep, start)
   prove every division: Division {
     later.has(division)
       == (completes(request, sweep, start, division) and division.plots[start.size] == plot)
@@ -144,11 +125,8 @@ proof fn one_more_stop(
     prove earlier.has(one) and later.has(other)
     prove completes(request, sweep, start, one)
       and is_passed(request, one.plots[start.size], share, stops[..at])
-    prove one.plots[..start.size] == start and other.plots[..start.size] == start
-    prove is_tried_first(request, one.plots[start.size], other.plots[start.size])
   }
 
-  joined_in_order(request, earlier, later)
   prove every division: Division {
     if completes(request, sweep, start, division) {
       is_passed(request, division.plots[start.size], share, stops[..at + 1])
@@ -157,7 +135,6 @@ proof fn one_more_stop(
     }
   } by {
     only_one_plot_fits(request, sweep, start, plot, division.plots[start.size])
-    prove stops[..at + 1] == stops[..at] + [plot.to.position]
   }
 }
 
@@ -171,13 +148,6 @@ proof fn a_placed_share_is_skipped(
   require 0 <= share < request.shares.size and is_placed(request.shares[share], start)
   require covers_so_far(request, sweep, start, tried, share, [])
   claim covers_so_far(request, sweep, start, tried, share + 1, [])
-
-  the_next_plot_follows(request, sweep, start)
-  prove every division: Division {
-    if completes(request, sweep, start, division) {
-      rank(request.shares, division.plots[start.size].share) != share
-    }
-  }
 }
 
 proof fn no_other_stop(search: Search, behind: Group, from: Size, share: Int, tried: [Division]) {
@@ -248,9 +218,5 @@ proof fn one_more_direction(
 
   prove every one in earlier {
     every other in later { comes_before(request, one, other) }
-  } by {
-    prove earlier.has(one) and later.has(other)
   }
-
-  joined_in_order(request, earlier, later)
 }

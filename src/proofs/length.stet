@@ -50,8 +50,6 @@ proof fn no_estimate_is_far_above(length: Length, rounded: Estimate, other: Esti
       other.roots[at],
       other.scale,
     )
-    prove other.roots[..count].sum() == other.roots[..at].sum() + other.roots[at]
-    prove rounded.roots[..count].sum() == rounded.roots[..at].sum() + rounded.roots[at]
   }
 }
 
@@ -83,9 +81,6 @@ proof fn bounds_settle_it(
   prove length.is_no_shorter_than(rounded)
   prove every number: Integer {
     if number.value() <= floor { length.makes(rounded, number.value(), factor) }
-  } by {
-    prove number.value() * unit <= rational + sum
-    prove number.value() * unit * bottom <= top * scale + sum * bottom
   }
 
   prove every number: Integer {
@@ -99,8 +94,6 @@ proof fn bounds_settle_it(
     prove other.roots.sum() * scale <= (sum + length.squares.size) * other.scale
     prove number.value() * bottom * other.scale * scale
       <= (top * scale * other.scale + other.roots.sum() * scale * bottom) * factor
-    prove top * scale * other.scale + other.roots.sum() * scale * bottom
-      < (rational + 1 + sum + length.squares.size) * bottom * other.scale
     prove number.value() * unit * (bottom * other.scale)
       < (rational + 1 + sum + length.squares.size) * (bottom * other.scale)
     prove number.value() * unit < (floor + 1) * unit

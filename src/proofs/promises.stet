@@ -8,11 +8,8 @@ proof fn shares_are_placed_one_by_one(request: Request, sweep: Sweep, plots: [Fr
 
   if plots.last() is some(last) {
     earlier = plots[..plots.size - 1]
-    prove every at in 0..earlier.size { earlier[..at] == plots[..at] }
     shares_are_placed_one_by_one(request, sweep, earlier)
-    prove may_follow(request, sweep, earlier, last)
     one_more_is_placed(request.shares, earlier, last)
-    prove earlier + [last] == plots
   }
 }
 
@@ -32,8 +29,6 @@ proof fn a_candidate_shares_out_the_field(request: Request, division: Division) 
   (sweep, plots) = (Sweep(request.field, division.direction()), division.plots)
   (earlier, last) = (plots[..plots.size - 1], plots[plots.size - 1])
   shares_are_placed_one_by_one(request, sweep, plots)
-  prove every plot in plots { request.shares.has(plot.share) }
-  prove every share in request.shares { is_placed(share, plots) }
 
   // The first plot begins with nothing behind it, and the last ends with everything.
   prove may_follow(request, sweep, plots[..0], plots[0])
@@ -42,13 +37,6 @@ proof fn a_candidate_shares_out_the_field(request: Request, division: Division) 
   prove last.to.position == sweep.last
   prove is_same(last.to.area_behind, request.field.area)
   no_land_is_lost(division, plots.size)
-  prove add_up_to(areas(plots), last.to.area_behind)
-  same_total(areas(plots), last.to.area_behind, request.field.area)
-}
-
-proof fn same_total(fractions: [Fraction], one: Fraction, other: Fraction) {
-  require add_up_to(fractions, one) and is_same(one, other)
-  claim add_up_to(fractions, other)
 }
 
 spec fn is_some_of_the_field(shares: [Share]) -> Bool {

@@ -127,9 +127,6 @@ proof fn a_start_fits_together(request: Request, sweep: Sweep, plots: [Frozen<Pl
       and (at == 0 or plot.from == plots[at - 1].to)
       and request.shares.has(plot.share)
       and not is_placed(plot.share, plots[..at])
-  } by {
-    prove may_follow(request, sweep, plots[..at], plot)
-    prove is_line_of(sweep, plot.from) and is_line_of(sweep, plot.to)
   }
 
   prove every one in request.shares {
