@@ -76,23 +76,50 @@ found.
 
 ## What's proved, checked and tested
 
+The proofs run from the request, once it has been read, to the winner, before it's printed. They
+cover every run that finishes, and don't show that it will. src/candidates.stet says which divisions
+have to be tried, and src/promises.stet what the winner has to be.
+
 **Proved**
-- The winner is one of the divisions tried, and breaks none of the rules by its measurements: each
-  share has an area above zero, each fence is at most one stretch, and each share was found to have
-  access, which it never is with a frontage of zero.
-- If any division tried meets those rules there's a winner, and none that meets them has a smaller
-  worst shortage.
-- A share's area is exactly the difference between the areas measured behind its two fences, and
-  its surplus or shortage is exactly the difference between that and the agreed area.
+- The search tries every listed direction, every order of the shares and every combination of the
+  fences' positions, once each, and nothing else.
+- A fence's positions are the whole ones up to one step from a place where the area measured behind
+  it is exactly what was agreed for the shares on that side.
+- In the winner, each share has exactly one plot, and each plot begins where the last one ends. The
+  fences stand on whole positions, and all run in the same one of the listed directions.
+- The winner's areas add up exactly to the field's area, as the shoelace formula gives it from the
+  boundary.
+- A share's area is exactly the difference between the areas measured behind its two fences. Its
+  agreed area is exactly its fraction of the field, and its surplus or shortage is exactly the
+  difference between the two.
+- A division is valid just when, by its measurements, each share has an area above zero, each fence
+  is at most one stretch, and each share's frontage isn't zero and is at least the required length.
+  That comparison is exact, even for a frontage that's a sum of square roots.
+- There's a winner just when one of the divisions tried is valid. The winner is valid, and no other
+  valid one has a smaller worst shortage. The count of valid divisions is right.
+- A tie goes to the direction that was listed first. Within one direction it's settled by the first
+  plot that differs, going across the field: the share listed first, and then the lower position.
 
 **Checked on every run**
-- The agreed fractions add up to exactly 1.
-- The winner's areas add up to exactly the field's area, which is worked out separately.
+- The agreed fractions add up to exactly 1, no grower or direction comes twice, and the field's area
+  is above zero. The proofs start from these.
+- Each square root that the big-number library works out, since the library doesn't prove those.
 
 **Only tested**
-- The measurements themselves: the area behind a fence, its stretches and ends, and the frontage and
-  whether it's enough. So is the step from "each fence is one stretch" to "each share is one piece",
-  and which divisions get tried. All are compared, on random fields, with a slow model that cuts the
-  field into tiles and joins them up.
-- Reading the input, refusing a boundary that meets itself, and printing the result.
+- The measurements themselves: the area behind a fence that's partway across, its stretches and
+  ends, and how much road borders a plot. So is the step from "each fence is one stretch" to "each
+  share is one piece", and that the area only grows as a fence moves on, so that a fence has just
+  one exact place.
+- The counts of rejected divisions.
+- Reading the input: turning its corners and roads into a boundary, refusing one that meets itself,
+  and numbering the lines that run in a direction.
+- Printing the result.
 - Large fields. With six shares, one with 5,000 corners or one with 1,000 teeth takes a few seconds.
+
+The tests compare the counts, the winner and its measurements with two slow models, on random fields:
+- One works in floating point on small, jagged fields, where corners and edges often lie on a fence.
+- The other is exact, on fields up to ten million units wide and a billion from the origin, in
+  directions such as `13 180`. Only an irrational frontage is rounded, to twenty places.
+
+They also run the whole command on such fields, read the fences back from what it prints, and have
+the exact model measure the land between them. Every printed number has to agree.
