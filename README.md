@@ -116,7 +116,7 @@ have to be tried, and src/promises.stet what the winner has to be.
 - Printing the result.
 - Large fields. With six shares, one with 5,000 corners or one with 1,000 teeth takes a few seconds.
 
-The tests compare the counts, the winner and its measurements with two slow models, on random fields:
+On random fields, the tests compare the counts, the winner and its measurements with two models:
 - One works in floating point on small, jagged fields, where corners and edges often lie on a fence.
 - The other is exact, on fields up to ten million units wide and a billion from the origin, in
   directions such as `13 180`. Only an irrational frontage is rounded, to twenty places.
