@@ -20,6 +20,11 @@ test "lines may come in any order, with comments, blank lines and a Windows edit
   expect request.shares.map(share => "{share.grower} {share.part}") == ["Ann Lee 3/4", "Bo 1/4"]
 }
 
+test "a lone carriage return ends a name or a comment, and the next line still counts" {
+  request = parse(complete.replace("Ann\n", each("Ann\r", "Ann # agreed\r")) + "frontage 100\n")
+  expect "{request.shares[0].grower} needs {request.least_frontage}" == "Ann needs 100"
+}
+
 test "the frontage is optional" { expect "{parse(complete).least_frontage}" == "0" }
 
 test "a mistake on a line is reported with its number" {
