@@ -1,3 +1,4 @@
+import random
 import ./fixtures { direction_of }
 
 const corners = "corner A 0 0\ncorner B 6 0\ncorner C 0 3\n"
@@ -23,6 +24,24 @@ test "lines may come in any order, with comments, blank lines and a Windows edit
 test "a lone carriage return ends a name or a comment, and the next line still counts" {
   request = parse(complete.replace("Ann\n", each("Ann\r", "Ann # agreed\r")) + "frontage 100\n")
   expect "{request.shares[0].grower} needs {request.least_frontage}" == "Ann needs 100"
+}
+
+// The line endings of the Unicode standard.
+const endings: List<Text> = ["\n", "\r\n", "\r", "\u{b}", "\u{c}", "\u{85}", "\u{2028}", "\u{2029}"]
+
+test "every line is read and counted, however the one before it ends" (seed: u64) {
+  var rng = random.new(seed), text = ""
+  var lines = "road A B\nroad B C\ndirection 0 1\nshare 1 Ann Lee\nfrontage 7\n# a note".lines()
+  rng.shuffle(edit lines)
+  for line in corners.lines() + lines {
+    text.add(line + ["", " ", " # a comment"][rng.below(3)] + endings[rng.below(endings.size)])
+  }
+
+  request = parse(text)
+  expect "{request.field.area} {request.least_frontage}" == "9 7"
+  expect request.field.edges.map(edge => edge.is_road) == [true, true, false]
+  expect request.shares.map(share => share.grower) == ["Ann Lee"]
+  expect mistake_in("{text}road A") == "line 10: expected `road CORNER CORNER`"
 }
 
 test "the frontage is optional" { expect "{parse(complete).least_frontage}" == "0" }
