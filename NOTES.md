@@ -27,6 +27,7 @@
 - A direction that repeats another, or its opposite or a multiple, is only tried once.
 - A road that lies along a fence's line counts for the share whose land it borders.
 - A rejected division is counted once, under the first of: no land, separate pieces, no frontage.
+- A line of input ends at any of Unicode's line endings, including a lone carriage return.
 - Growers need different names, whatever their case, and a name can't have control characters.
   Corners' names are single words, in which case matters.
 - A number that two decimal places can't hold is printed as a fraction, and then rounded after `≈`.

@@ -30,12 +30,18 @@ type Draft {
 
 pub fn parse(text: Str) -> Request {
   var draft = Draft {}
-  for line in text.trim_prefix("\u{feff}").lines() {
+  plain = text.trim_prefix("\u{feff}").replace("\r\n", "\n")
+  for line in unicode.split_where(plain, ends_a_line) {
     draft.line += 1
     draft.read(line.cut('#').0.words().list())
   }
 
   draft.finish()
+}
+
+// An editor may show any of these as a new line, so a comment or a name mustn't run on past one.
+fn ends_a_line(char: Char) -> Bool {
+  char is '\n' | '\r' | '\u{b}' | '\u{c}' | '\u{85}' | '\u{2028}' | '\u{2029}'
 }
 
 fn Draft.mistake(self, take message: Text) -> Mistake { Mistake { line: @line, message } }
