@@ -72,6 +72,12 @@ test "a mistake on a line is reported with its number" {
   expect mistake_in("frontage 1\nfrontage 2") == "line 2: the frontage has already been given"
 }
 
+test "a no-break space doesn't make a name, or make one different" {
+  start = "{corners}road A B\ndirection 0 1\nshare 1/2 Ann Lee\nshare 1/2 "
+  expect mistake_in("{start}Ann\u{a0}Lee") == "line 7: Ann\u{a0}Lee already has a share"
+  expect mistake_in("{start}\u{a0}") == "line 7: expected `share FRACTION GROWER`"
+}
+
 test "there may be six shares, but not seven" {
   six = "{corners}road A B\ndirection 0 1\n" + List.filled_by(6, at => "share 1/6 G{at}\n").join("")
   expect parse(six).shares.size == 6
