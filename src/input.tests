@@ -78,6 +78,37 @@ test "a no-break space doesn't make a name, or make one different" {
   expect mistake_in("{start}\u{a0}") == "line 7: expected `share FRACTION GROWER`"
 }
 
+// Types a name with any kinds of space, and with invisible characters anywhere.
+fn disguise(name: Str, edit rng: random.Rng) -> Text {
+  spaces = [" ", "\u{a0}", "\u{2009}", "\u{202f}", "\u{3000}", " \u{a0}"]
+  hidden = ["", "", "\u{ad}", "\u{200b}", "\u{200d}", "\u{2060}", "\u{feff}"]
+  var typed = ""
+  for char in " {name} ".chars {
+    if char == ' ' { typed.add(spaces[rng.below(spaces.size)]) } else { typed.push_char(char) }
+    typed.add(hidden[rng.below(hidden.size)])
+  }
+
+  typed
+}
+
+test "a grower is accepted just when the name can be seen, and looks new" (seed: u64) {
+  var rng = random.new(seed)
+  names = ["Ann Lee", "AnnLee", "Ann", "Zoë", "Zoe", "山田 太郎", ""]
+  (first, second) = (names[rng.below(names.size - 1)], names[each(0..names.size)])
+  mistake = mistake_in(
+    "{corners}road A B\ndirection 0 1\n"
+      + "share 1/2 {disguise(first, edit rng)}\nshare 1/2 {disguise(second, edit rng)}"
+  )
+
+  if second.is_empty() {
+    expect mistake == "line 7: expected `share FRACTION GROWER`"
+  } else if second == first {
+    expect mistake.starts_with("line 7: ") and mistake.ends_with(" already has a share")
+  } else {
+    expect mistake == "no mistake"
+  }
+}
+
 test "there may be six shares, but not seven" {
   six = "{corners}road A B\ndirection 0 1\n" + List.filled_by(6, at => "share 1/6 G{at}\n").join("")
   expect parse(six).shares.size == 6
