@@ -28,8 +28,9 @@
 - A road that lies along a fence's line counts for the share whose land it borders.
 - A rejected division is counted once, under the first of: no land, separate pieces, no frontage.
 - A line of input ends at any of Unicode's line endings, including a lone carriage return.
-- Growers need different names, whatever their case, and a name can't have control characters.
-  Corners' names are single words, in which case matters.
+- Growers need different names. Case, the kind of space between words and invisible characters
+  don't count. A name can't be blank or have control characters.
+- Corners' names are single words, in which case matters.
 - A number that two decimal places can't hold is printed as a fraction, and then rounded after `≈`.
   An irrational frontage is only printed rounded, but it's compared with the requirement exactly.
 - When no division is valid, that and the counts go to standard output.

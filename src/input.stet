@@ -91,11 +91,19 @@ fn Draft.add_share(edit self, take part: Fraction, take grower: Text) {
     fail @mistake("a grower's name can't have control characters")
   }
 
-  if @shares.any(share => unicode.name_key(share.grower) == unicode.name_key(grower)) {
+  key = grower_key(grower)
+  if key.is_empty() { fail @mistake("expected `share FRACTION GROWER`") }
+  if @shares.any(share => grower_key(share.grower) == key) {
     fail @mistake("{grower} already has a share")
   }
 
   @shares.push(Share { grower, part })
+}
+
+// Names have the same key if they differ only in case, in their spaces or in invisible characters.
+fn grower_key(name: Str) -> Text {
+  visible = unicode.split_where(name, unicode.is_default_ignorable).join("")
+  unicode.name_key(unicode.words(visible).join(" "))
 }
 
 fn Draft.set_frontage(edit self, take length: Fraction) {
