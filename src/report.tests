@@ -10,6 +10,10 @@ test "a number is always written exactly" {
   expect number(Fraction.of(1, 1000)) == "1/1000 ≈ 0.00"
 }
 
+test "a number just below zero rounds to plain zero" {
+  expect number(Fraction.of(-1, 1000)) == "-1/1000 ≈ 0.00"
+}
+
 test "a number reads back as the same value" (top: u32, bottom: u8) {
   value = Fraction.of(top, Int(bottom) + 1)
   expect Fraction.parse(number(value).cut(' ').0) is some(back) and back.equals(value)
