@@ -14,6 +14,16 @@ test "a number just below zero rounds to plain zero" {
   expect number(Fraction.of(-1, 1000)) == "-1/1000 ≈ 0.00"
 }
 
+test "a rounded number is the nearest hundredth, with a minus only if that's below zero" (
+  top: i16,
+  bottom: u16,
+) {
+  rounded = number(Fraction.of(top, Int(bottom) + 1)).cut_text(" ≈ ").1 else return
+  hundredths = rounded.replace(".", "").to_int() else panic("`{rounded}` isn't a decimal")
+  expect hundredths == Int(top).mul_div(100, Int(bottom) + 1, :half_up)
+  expect rounded.starts_with("-") == (hundredths < 0)
+}
+
 test "a number reads back as the same value" (top: u32, bottom: u8) {
   value = Fraction.of(top, Int(bottom) + 1)
   expect Fraction.parse(number(value).cut(' ').0) is some(back) and back.equals(value)
