@@ -94,7 +94,8 @@ fn spot(place: Spot) -> Text { "({number(place.x)}, {number(place.y)})" }
 fn number(value: Fraction) -> Text {
   size = if value.sign() < 0 { value.neg() } else { value }
   hundredths = size.mul(Fraction.of(100)).add(Fraction.of(1, 2)).floor()
-  rounded = (if value.sign() < 0 { "-" } else { "" }) + decimal(hundredths)
+  sign = if value.sign() < 0 and not hundredths.is_zero() { "-" } else { "" }
+  rounded = sign + decimal(hundredths)
   is_exact = Fraction.whole(hundredths).equals(size.mul(Fraction.of(100)))
   if is_exact { rounded.without_trailing_zeros() } else { "{value} ≈ {rounded}" }
 }
