@@ -101,6 +101,14 @@ test "lost output exits with 3" with scenarios {
   })
 }
 
+test "so does help that can't be written" with scenarios {
+  with_tool(() => {
+    process = start_command("--help")
+    process.close_output()
+    expect process.wait_for_exit(1m) == 3
+  })
+}
+
 // Runs the command, and holds all that it prints to the exact model. Returns whether it divided the
 // field.
 fn check_printout(job: Job) -> Bool {
