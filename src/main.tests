@@ -1,5 +1,5 @@
 // These tests run the real main on a simulated machine.
-import server/scenarios { CommandResult, run_command, start_command }
+import server/scenarios { CommandResult, run_command, start_command, write_file }
 import ./printout { check_printed_division, printed_count }
 import ./surveys { Job, paddock }
 
@@ -93,17 +93,10 @@ test "input that can't be used exits with 2" with scenarios {
   })
 }
 
-test "lost output exits with 3" with scenarios {
+test "lost output exits with 3, whatever it was going to say" with scenarios {
   with_tool(() => {
-    process = start_command("meadow.txt")
-    process.close_output()
-    expect process.wait_for_exit(1m) == 3
-  })
-}
-
-test "so does help that can't be written" with scenarios {
-  with_tool(() => {
-    process = start_command("--help")
+    write_file("landlocked.txt", "{triangle}direction 1 0\nshare 1/2 Ann\nshare 1/2 Bo")
+    process = start_command(each("meadow.txt", "landlocked.txt", "--help", "-h"))
     process.close_output()
     expect process.wait_for_exit(1m) == 3
   })
