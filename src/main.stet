@@ -25,8 +25,21 @@ fn complain(code: u8, message: Str) -> u8 {
   io.report(code, "field-share: {system.unquoted_line(message)}")
 }
 
+// Returns `code`, unless the text couldn't be written.
+fn answer(code: u8, text: Str) -> u8 {
+  io.write_stdout(text) catch e {
+    return complain(output_lost, "the output is incomplete: {e}")
+  }
+
+  code
+}
+
 fn main() -> u8 {
-  options = cli.read<Options>("field-share") catch e { return cli.report(e) }
+  options = cli.read<Options>("field-share", prints_help: false) catch e {
+    if e.reason is not :help { return cli.report(e) }
+    return answer(0, e.help.map(line => line.unquoted() + "\n").join(""))
+  }
+
   bytes = io.reader_or_stdin(options.file?.path()).read_all() catch e {
     return complain(bad_input, "{e.unquoted()}")
   }
@@ -40,9 +53,5 @@ fn main() -> u8 {
     none => (no_division, "No valid division was found.\n")
   }
 
-  io.write_stdout(outcome + report.tally(contest)) catch e {
-    return complain(output_lost, "the output is incomplete: {e}")
-  }
-
-  code
+  answer(code, outcome + report.tally(contest))
 }
