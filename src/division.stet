@@ -42,13 +42,13 @@ pub type Plot {
   claim is_difference(@shortage, @agreed, @area)
 
   // However little frontage the growers ask for, nobody is left with none.
-  claim if @has_access { not @frontage.is_zero() }
+  claim if @has_access { @frontage.is_above_zero() }
 
 // What every plot is measured against.
 pub data Terms { field_area: Fraction, least_frontage: Fraction }
 
 pub spec fn gives_access(frontage: Length, least: Fraction) -> Bool {
-  not frontage.is_zero() and frontage.reaches(least.top(), least.bottom())
+  frontage.is_above_zero() and frontage.reaches(least.top(), least.bottom())
 }
 
 pub fn Plot.new(

@@ -8,7 +8,7 @@ pub type Length {
   rational: Fraction = Fraction.of(0),
   squares: List<Fraction> = [],  // The squares of the parts whose lengths are irrational.
 }
-  claim every square in @squares { square.top() > 0 }
+  claim @rational.top() >= 0 and every square in @squares { square.top() > 0 }
 
 // Claims have no square roots, so they speak of fractions that are no longer than those. This has
 // one for each irrational part of a length, which is `roots[at] / scale`.
@@ -38,6 +38,10 @@ pub spec fn Length.reaches(self, top: Int, bottom: Int) -> Bool {
   }
 }
 
+pub spec fn Length.is_above_zero(self) -> Bool {
+  any bottom: Integer { bottom.value() > 0 and @reaches(1, bottom.value()) }
+}
+
 pub fn Length.zero() -> Length { Length {} }
 
 // Adds `portion` of a line whose length is the square root of `square`.
@@ -52,7 +56,12 @@ pub fn Length.add(edit self, portion: Fraction, square: Integer) {
   }
 }
 
-pub fn Length.is_zero(self) -> Bool { @rational.sign() == 0 and @squares.is_empty() }
+pub fn Length.is_zero(self) -> Bool {
+  claim result == not @is_above_zero()
+
+  proof any_part_is_above_zero(self)
+  @rational.sign() == 0 and @squares.is_empty()
+}
 
 // Returns none if the length is irrational.
 pub fn Length.exact(self) -> Fraction? {

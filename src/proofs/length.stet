@@ -1,4 +1,4 @@
-// Why `floor_times` can stop as soon as its two bounds agree.
+// Why `floor_times` can stop as soon as its two bounds agree, and when a length is above zero.
 part of length
 
 // The square root of `square`, times `scale` and rounded down, is `root`.
@@ -97,5 +97,24 @@ proof fn bounds_settle_it(
     prove number.value() * unit * (bottom * other.scale)
       < (rational + 1 + sum + length.squares.size) * (bottom * other.scale)
     prove number.value() * unit < (floor + 1) * unit
+  }
+}
+
+// A part is at least one over its denominator, or over its square's.
+proof fn any_part_is_above_zero(length: Length) {
+  claim if length.rational.top() > 0 or length.squares.size > 0 { length.is_above_zero() }
+
+  if length.squares.size > 0 {
+    scale = length.squares[0].bottom()
+    estimate = Estimate { scale, roots: [1] + length.squares[1..].map(_ => 0) }
+    prove length.is_no_shorter_than(estimate)
+    prove estimate.roots.sum() == 1
+    prove length.makes(estimate, 1, scale)
+    prove length.reaches(1, scale)
+  } else if length.rational.top() > 0 {
+    estimate = Estimate { scale: 1, roots: [] }
+    prove length.is_no_shorter_than(estimate)
+      and length.makes(estimate, 1, length.rational.bottom())
+    prove length.reaches(1, length.rational.bottom())
   }
 }
