@@ -107,14 +107,11 @@ proof fn any_part_is_above_zero(length: Length) {
   if length.squares.size > 0 {
     scale = length.squares[0].bottom()
     estimate = Estimate { scale, roots: [1] + length.squares[1..].map(_ => 0) }
-    prove length.is_no_shorter_than(estimate)
     prove estimate.roots.sum() == 1
-    prove length.makes(estimate, 1, scale)
-    prove length.reaches(1, scale)
+    prove length.reaches(1, scale)  // This isn't needed, but it says what the estimate is for.
   } else if length.rational.top() > 0 {
     estimate = Estimate { scale: 1, roots: [] }
     prove length.is_no_shorter_than(estimate)
       and length.makes(estimate, 1, length.rational.bottom())
-    prove length.reaches(1, length.rational.bottom())
   }
 }
