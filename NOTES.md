@@ -9,7 +9,12 @@
 - **How much frontage is required?** The growers say, with one length for all. A share's stretches
   of road are added up. If they give no length, any will do, but a single point never does.
 - **How far may a fence move to make a division valid?** One whole-number step from where it would
-  be exact. Further away a valid division may exist, but it isn't the one that was agreed.
+  be exact. Further away a valid division may exist, but it isn't the one that was agreed. So may a
+  fairer one, where a step moves far more land at one fence than at another. The alternative is to
+  let a fence move as far as helps, which could print large shortages where it now finds nothing.
+- **Which of two divisions with the same worst shortage wins?** The first tried. So a grower can be
+  left a step short when an exact fence would have left nobody else short. The alternative is to
+  compare the second worst shortage, then the third, and so on.
 
 ## Rules that must always hold
 1. No land is lost or counted twice: the growers' areas add up exactly to the field's.

@@ -71,8 +71,8 @@ For each direction and each order of the shares, it finds where each fence would
 the shares to be exact, and tries every whole-number position up to one step from there. A slanting
 fence's positions are the lines that pass through a point with whole coordinates. A division is
 rejected if a share gets no land, falls into separate pieces or lacks frontage. Of the rest, the one
-whose worst shortage is the smallest area wins. A valid division with fences further away isn't
-found.
+whose worst shortage is the smallest area wins. A division with fences further away isn't found,
+even if it's valid or fairer.
 
 ## What's proved, checked and tested
 
@@ -93,7 +93,7 @@ have to be tried, and src/promises.stet what the winner has to be.
   agreed area is exactly its fraction of the field, and its surplus or shortage is exactly the
   difference between the two.
 - A division is valid just when, by its measurements, each share has an area above zero, each fence
-  is at most one stretch, and each share's frontage isn't zero and is at least the required length.
+  is at most one stretch, and each share's frontage is above zero and at least the required length.
   That comparison is exact, even for a frontage that's a sum of square roots.
 - There's a winner just when one of the divisions tried is valid. The winner is valid, and no other
   valid one has a smaller worst shortage. The count of valid divisions is right.
@@ -113,8 +113,11 @@ have to be tried, and src/promises.stet what the winner has to be.
 - The counts of rejected divisions.
 - Reading the input: turning its corners and roads into a boundary, refusing one that meets itself,
   and numbering the lines that run in a direction.
-- Printing the result.
-- Large fields. With six shares, one with 5,000 corners or one with 1,000 teeth takes a few seconds.
+- Printing the result. Its fractions are put in lowest terms, as directions are, by the library's
+  greatest common divisor, which is neither proved nor checked.
+- That a run finishes, and how soon. With six shares, a round field of 5,000 corners takes a few
+  seconds, and so does each direction whose fences cross 1,000 teeth. That time grows with the
+  square of the number of teeth, and with the square of the number of digits in a coordinate.
 
 On random fields, the tests compare the counts, the winner and its measurements with two models:
 - One works in floating point on small, jagged fields, where corners and edges often lie on a fence.
