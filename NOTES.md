@@ -13,7 +13,7 @@
   fairer one, where a step moves far more land at one fence than at another. The alternative is to
   let a fence move as far as helps, which could print large shortages where it now finds nothing.
 - **Which of two divisions with the same worst shortage wins?** The first tried. So a grower can be
-  left a step short when an exact fence would have left nobody else short. The alternative is to
+  left a step short when an exact fence would have added to nobody's shortage. The alternative is to
   compare the second worst shortage, then the third, and so on.
 
 ## Rules that must always hold
