@@ -1,20 +1,7 @@
 # Notes
 
 ## Open questions about the spec
-- **What is a whole-number position for a slanting fence?** We take it to be any line of that
-  direction through a point with whole coordinates. Such a line is `ax + by = k` for a whole `k`,
-  where `a` and `b` have no common factor. The fence's ends needn't be whole.
-- **Is a shortage an area, or a part of the grower's share?** We take it to be an area, so 10 square
-  metres count the same against a sixth as against a half.
-- **How much frontage is required?** The growers say, with one length for all. A share's stretches
-  of road are added up. If they give no length, any will do, but a single point never does.
-- **How far may a fence move to make a division valid?** One whole-number step from where it would
-  be exact. Further away a valid division may exist, but it isn't the one that was agreed. So may a
-  fairer one, where a step moves far more land at one fence than at another. The alternative is to
-  let a fence move as far as helps, which could print large shortages where it now finds nothing.
-- **Which of two divisions with the same worst shortage wins?** The first tried. So a grower can be
-  left a step short when an exact fence would have added to nobody's shortage. The alternative is to
-  compare the second worst shortage, then the third, and so on.
+None.
 
 ## Rules that must always hold
 1. No land is lost or counted twice: the growers' areas add up exactly to the field's.
@@ -24,11 +11,27 @@
 5. The area and the surplus or shortage printed for me are exactly what the printed fences give me.
 6. No valid division that was tried has a smaller worst shortage than the one printed, and we're
    only told that there's none if every one that was tried was rejected.
+7. Of the valid divisions tried that equal its worst shortage, none does better at the first place
+   where their lists of shortages differ. A list has one for each grower, from the worst down, with
+   an exact share as 0 and a surplus below zero.
+8. Listing the shares or the directions in another order never changes the amounts of shortage and
+   surplus that are printed, though it may change who gets which.
 
 ## Other rules
-- Of divisions with the same worst shortage, the first tried wins. Directions are tried in the order
-  given. Within one, the first share listed is tried first on the west side (the south side, for
-  fences that run east to west), with its fence at the lowest position, and so on across the field.
+- Only of divisions whose shortages are the same all the way down does the first tried win.
+  Directions are tried in the order given. Within one, the first share listed is tried first on the
+  west side (the south side, for fences that run east to west), with its fence at the lowest
+  position, and so on across the field.
+- A slanting fence stands on any line of its direction through a point with whole coordinates. Such
+  a line is `ax + by = k` for a whole `k`, where `a` and `b` have no common factor. The fence's ends
+  needn't be whole.
+- A shortage is an area, and not a part of the grower's share, so 10 square metres count the same
+  against a sixth as against a half.
+- One frontage applies to all, and a share's stretches of road are added up. If the growers give no
+  length, any will do, but a single point never does.
+- A fence stands at most one step from its exact place, even if a valid or fairer division lies
+  further away.
+- A `#` begins a comment, even in a grower's name, so `share 1/2 Farm #2` names the grower "Farm".
 - A direction that repeats another, or its opposite or a multiple, is only tried once.
 - A road that lies along a fence's line counts for the share whose land it borders.
 - A rejected division is counted once, under the first of: no land, separate pieces, no frontage.
