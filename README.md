@@ -70,9 +70,23 @@ A `#` begins a comment.
 For each direction and each order of the shares, it finds where each fence would have to stand for
 the shares to be exact, and tries every whole-number position up to one step from there. A slanting
 fence's positions are the lines that pass through a point with whole coordinates. A division is
-rejected if a share gets no land, falls into separate pieces or lacks frontage. Of the rest, the one
-whose worst shortage is the smallest area wins. A division with fences further away isn't found,
-even if it's valid or fairer.
+rejected if a share gets no land, falls into separate pieces or lacks frontage. A division with
+fences further away isn't found, even if it's valid or fairer.
+
+## Which division wins
+
+Each valid division's shortages are listed from the worst down, as areas, with one for each grower.
+An exact share counts as 0, and a surplus as a shortage below zero. The first place at which two
+lists differ decides, and the smaller number wins. So the worst shortage comes first, then the second
+worst, and so on, in whichever direction the fences run.
+
+- 20, 0, -20 beats 20, 20, -40, which leaves a second grower short.
+- 20, -10, -10 beats 20, 0, -20, since it spreads the spare land more evenly.
+- The amounts are compared exactly, and not as they're rounded for printing. Neither their total nor
+  the number of growers who are short counts.
+
+Only if the lists are the same all the way down does the first one tried win. So listing the shares
+or the directions in another order may change who gets which amount, but never the amounts.
 
 ## What's proved, checked and tested
 

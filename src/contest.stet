@@ -1,15 +1,18 @@
 // Picks the winner among the divisions that are tried.
 import ./division { Division, Rejection, is_valid }
-import ./fraction { at_most, at_most_is_transitive }
+import ./fairness { are_equally_fair, does_better, is_fairer }
+import ./fraction { Fraction, at_most }
 
 pub type Contest {
   pub readonly winner: Division? = none,
   pub readonly valid_count: Size = 0,
+  record: List<Fraction> = [],  // The winner's shortages, from the worst down.
   rejections: Map<Rejection, Int> = Map(),
   pub readonly tried: ProofOnly<List<Division>> = proof_only([]),
 }
   // The winner is a valid division that was tried.
   claim if @winner is some(best) { is_valid(best) and @tried.has(best) }
+  claim @record == if @winner is some(best) { best.shortages() } else { [] }
 
   // If any valid division was tried there's a winner, and its worst shortage is no larger.
   claim every division in @tried {
@@ -18,10 +21,20 @@ pub type Contest {
     }
   }
 
+  // The winner does better at the first place where their shortages differ, if there is one.
+  claim if @winner is some(best) {
+    every division in @tried {
+      if is_valid(division) {
+        does_better(best.shortages(), division.shortages())
+          or are_equally_fair(best.shortages(), division.shortages())
+      }
+    }
+  }
+
   // On a tie the first one tried wins: every valid division before the winner is strictly worse.
   claim if @winner is some(best) {
     @tried.find(best) is some(place) and every earlier in @tried[..place] {
-      if is_valid(earlier) { not at_most(earlier.worst(), best.worst()) }
+      if is_valid(earlier) { does_better(best.shortages(), earlier.shortages()) }
     }
   }
 
@@ -39,18 +52,16 @@ pub fn Contest.enter(edit self, take division: Division) {
   }
 
   @valid_count += 1
-  if @winner is some(best) {
-    (shortage, record) = (division.worst_shortage(), best.worst_shortage())
-    if not shortage.is_below(record) { return }
 
-    prove every earlier in old @tried {
-      if is_valid(earlier) { not at_most(earlier.worst(), shortage) }
-    } by {
-      // It beats the old winner, and so it beats everything that the old winner did.
-      at_most_is_transitive(record, earlier.worst(), shortage)
-    }
+  // Most divisions lose on their worst shortage alone, and that's seen without sorting anything.
+  if @record.first() is some(worst) and division.plots.any(plot => worst.is_below(plot.shortage)) {
+    return
   }
 
+  shortages = division.list_shortages()
+  if @winner is not none and not is_fairer(shortages, @record) { return }
+
+  @record = shortages
   @winner = division
 }
 

@@ -1,4 +1,5 @@
 import ./fixtures { direction_of, division_of, field_of, triangle, whole }
+import ./model { orders }
 
 // Halves a field with an upright fence at each of `positions` in turn.
 fn contest_of(corners: [(Int, Int)], positions: [Int], frontage: Int = 0) -> Contest {
@@ -30,6 +31,30 @@ test "the first of two equals wins" {
   rectangle = [(0, 0), (6, 0), (6, 1), (0, 1)]
   expect contest_of(rectangle, [2, 4]).has_fence_at(2)
   expect contest_of(rectangle, [4, 2]).has_fence_at(4)
+}
+
+// Its three growers are each due 60, and a step of a fence moves 10.
+fn fences_chosen(tried: [(Int, Int)]) -> Text? {
+  field = field_of([(0, 0), (18, 0), (18, 10), (0, 10)], [0])
+  var contest = Contest()
+  for (first, second) in tried {
+    contest.enter(division_of(field, direction_of(0, 1), [0, first, second, 18]))
+  }
+
+  contest.winner.map(best => "{best.plots[0].to.position} {best.plots[1].to.position}")
+}
+
+test "the second worst shortage settles a tie, wherever it comes" {
+  // The shortages are 20, -10, -10, then 20, 0, -20, then 20, 20, -40, and then 30, -10, -20.
+  divisions = [(7, 11), (6, 10), (4, 8), (3, 10)]
+  order = each(orders([0, 1, 2, 3]))
+  expect fences_chosen(order.map(at => divisions[at])) == "7 11"
+  expect fences_chosen(order.filter(at => at != 0).map(at => divisions[at])) == "6 10"
+}
+
+test "the first wins if the same amounts only go to other growers" {
+  expect fences_chosen([(7, 11), (4, 11), (7, 14)]) == "7 11"
+  expect fences_chosen([(7, 14), (4, 11), (7, 11)]) == "7 14"
 }
 
 test "there's no winner if all are rejected" {

@@ -1,6 +1,7 @@
 // One way to divide the field, and the rules that it has to meet.
 import big { Integer }
 import ./direction { Direction }
+import ./fairness { sort_worst_first, worst_first }
 import ./fraction { Fraction, add_up_to, at_most, at_most_is_transitive, is_difference, one_more }
 import ./length { Length }
 import ./sweep { Stretch, Sweep }
@@ -138,6 +139,18 @@ pub fn Division.worst_shortage(self) -> Fraction {
   }
 
   @plots[worst].shortage
+}
+
+// Each grower's shortage, from the worst down.
+pub spec fn Division.shortages(self) -> [Fraction] {
+  worst_first(@plots.map(plot => plot.shortage))
+}
+
+// This too is for valid divisions only.
+pub fn Division.list_shortages(self) -> List<Fraction> {
+  claim result == @shortages()
+
+  sort_worst_first(@plots.map(plot => plot.shortage))
 }
 
 pub spec fn is_valid(division: Division) -> Bool {

@@ -200,7 +200,7 @@ pub data Verdict {
   no_land: Int = 0,
   in_pieces: Int = 0,
   no_access: Int = 0,
-  winner: (Layout, Fraction)? = none,  // With its worst shortage.
+  winner: (Layout, List<Fraction>)? = none,  // With its shortages, from the worst down.
 }
 
 // Tries every order of `weights`, with each fence at most one step from its exact place.
@@ -244,18 +244,15 @@ fn Verdict.judge(
     @no_access += 1
   } else {
     @valid += 1
-    var worst = Fraction.of(0)
-    for at, plot in plots {
-      shortage = agreed[at].sub(plot.area)
-      if worst.is_below(shortage) { worst = shortage }
-    }
-
+    var shortages = List.filled_by(plots.size, at => agreed[at].sub(plots[at].area))
+    shortages.sort_with((a, b) => b.is_below(a))
     if @winner is some((earlier, record)) {
-      if record.is_below(worst) or (record.equals(worst) and not layout.wins_tie(earlier)) {
-        return
-      }
+      signs = List.filled_by(plots.size, at => shortages[at].sub(record[at]).sign())
+      wins =
+        signs.first_where(sign => sign != 0).map(sign => sign < 0) else layout.wins_tie(earlier)
+      if not wins { return }
     }
 
-    @winner = (layout, worst)
+    @winner = (layout, shortages)
   }
 }

@@ -19,16 +19,16 @@ pub spec fn never_rises(shortages: [Fraction]) -> Bool {
   }
 }
 
-pub fn sort_worst_first(shortages: [Fraction]) -> List<Fraction> {
-  claim result == worst_first(shortages)
+pub fn sort_worst_first(take shortages: List<Fraction>) -> List<Fraction> {
+  claim result == worst_first(old shortages)
 
   var sorted = List<Fraction>()
-  for at, shortage in shortages {
-    invariant sorted == worst_first(shortages[..at])
+  for at, shortage in take shortages {
+    invariant sorted == worst_first((old shortages)[..at])
 
     place = sorted.find_where(each => each.is_below(shortage)) else sorted.size
     prove place == (sorted.find_where(each => not at_most(shortage, each)) else sorted.size)
-    prove shortages[..at + 1][..at] == shortages[..at]
+    prove (old shortages)[..at + 1][..at] == (old shortages)[..at]
     sorted.insert(place, shortage)
   }
 

@@ -159,9 +159,10 @@ pub data Outcome {
   no_land: Int = 0,
   in_pieces: Int = 0,
   no_access: Int = 0,
-  worst_shortage: F64 = F64.infinity(),
+  shortages: List<F64> = [],  // The winner's, from the worst down.
   winner: Layout? = none,
   is_tied: Bool = false,
+  deciding_places: Set<Int> = Set(),  // The places in that list that have settled a comparison.
 }
 
 // Tries every order of `weights`, with each fence at most one step from its exact place.
@@ -199,13 +200,19 @@ fn Outcome.try_one(edit self, tiling: Tiling, layout: Layout, agreed: [F64], fro
     @no_access += 1
   } else {
     @valid += 1
-    var worst = 0.0
-    for at, plot in plots { worst = max(worst, agreed[at] - plot.area) }
-    if worst > @worst_shortage + tolerance { return }
+    shortages =
+      List.filled_by(plots.size, at => agreed[at] - plots[at].area).sorted_by(each => -each)
+    if @winner is some(earlier) {
+      gaps = List.filled_by(plots.size, at => shortages[at] - @shortages[at])
+      place = gaps.find_where(gap => gap.abs() > tolerance)
+      if place is some(at) { @deciding_places.add(at) }
+      if place is some(at) and gaps[at] > 0.0 { return }
 
-    @is_tied = worst > @worst_shortage - tolerance
-    if @is_tied and @winner is some(earlier) and not layout.wins_tie(earlier) { return }
-    @worst_shortage = worst
+      @is_tied = place is none
+      if @is_tied and not layout.wins_tie(earlier) { return }
+    }
+
+    @shortages = shortages
     @winner = layout
   }
 }

@@ -61,8 +61,11 @@ spec fn treats_its_grower_fairly(request: Request, plot: Plot) -> Bool {
     and plot.agreed.bottom() == plot.share.part.bottom() * request.field.area.bottom()
 }
 
-// Its worst shortage is smaller, or it's the same and it wins the tie.
+// Its worst shortage is no larger. It does better at the first place where their shortages differ,
+// or they're the same all the way down and it's tried first.
 pub spec fn beats(request: Request, one: Division, other: Division) -> Bool {
   at_most(one.worst(), other.worst())
-    and if at_most(other.worst(), one.worst()) { comes_before(request, one, other) }
+    and (does_better(one.shortages(), other.shortages())
+      or (are_equally_fair(one.shortages(), other.shortages())
+        and comes_before(request, one, other)))
 }

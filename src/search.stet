@@ -6,6 +6,7 @@ import ./direction { Direction }
 import ./division {
   Division, Line, Plot, Share, Terms, areas, fit_together, gives_access, is_valid, no_land_is_lost,
 }
+import ./fairness { are_equally_fair, does_better }
 import ./field { Field }
 import ./fraction { Fraction, Sum, add_up_to, at_most, is_same, sum_of, total }
 import ./sweep { Sweep }

@@ -103,7 +103,8 @@ fn compare_with_model(seed: u64, share_count: Int) -> Outcome {
   expect (contest.winner is none) == (expected.valid == 0)
 
   best = contest.winner else return expected
-  expect is_close(best.worst_shortage(), expected.worst_shortage)
+  expect is_close(best.worst_shortage(), expected.shortages[0])
+  for at, shortage in best.list_shortages() { expect is_close(shortage, expected.shortages[at]) }
   winner = expected.winner else panic("the model found a valid division too")
   expect best.plots.map(plot => plot.share.grower) == winner.order.map(share => "{share}")
   expect best.plots.map(plot => small(plot.to.position)) == winner.lines[1..]
@@ -149,6 +150,8 @@ test "it agrees on fields that between them give every verdict" {
   expect outcomes.count(outcome => outcome.in_pieces > 0) > 100
   expect outcomes.count(outcome => outcome.no_access > 0) > 100
   expect outcomes.count(outcome => outcome.is_tied) > 50
+  expect outcomes.count(outcome => outcome.deciding_places.has(1)) > 50
+  expect outcomes.count(outcome => outcome.deciding_places.has(2)) > 10
 }
 
 test "it agrees for five and six shares" {

@@ -92,8 +92,9 @@ fn compare_with_model(job: Job) -> Verdict {
   expect contest.rejected_count(:no_access) == expected.no_access
   expect (contest.winner is none) == (expected.winner is none)
 
-  (some(best), some((layout, worst))) = (contest.winner, expected.winner) else return expected
-  expect best.worst_shortage().equals(worst)
+  (some(best), some((layout, shortages))) = (contest.winner, expected.winner) else return expected
+  expect best.worst_shortage().equals(shortages[0])
+  expect best.list_shortages().map(each => "{each}") == shortages.map(each => "{each}")
   expect best.plots.map(plot => plot.share.grower) == layout.order.map(share => "G{share}")
 
   (survey, scale) = (job.survey(layout.normal), whole(10).pow(20))
