@@ -2,6 +2,7 @@
 import server/scenarios { CommandResult, run_command, start_command, write_file }
 import ./printout { check_printed_division, printed_count }
 import ./surveys { Job, paddock }
+import ./tie_cases { tie_cases }
 
 const meadow: [u8] = embed "../examples/meadow.txt"
 
@@ -41,6 +42,14 @@ test "a field is read from a file or from standard input" with scenarios {
     expect run_command("meadow.txt") == CommandResult { stdout: meadow_division }
     expect run_command("", input: meadow) == CommandResult { stdout: meadow_division }
     expect run_command("-", input: meadow) == CommandResult { stdout: meadow_division }
+  })
+}
+
+test "a tie is settled by the next worst shortage" with scenarios {
+  with_tool(() => {
+    for case in tie_cases {
+      expect run_command("", input: case.input) == CommandResult { stdout: case.output }
+    }
   })
 }
 
