@@ -159,3 +159,53 @@ test "it agrees for five and six shares" {
   outcomes = List.filled_by(12, seed => compare_with_model(u64(seed), 5 + seed % 2))
   expect outcomes.any(outcome => outcome.valid > 0)
 }
+
+// A field of upright strips with a road along its south edge. Its steps move the same few amounts
+// of land, so ties are common.
+fn random_terraces(edit rng: random.Rng) -> Field {
+  var corners: List<(Int, Int)> = [(0, 0)], x = 0, heights: List<Int> = [4, 6, 8, 10]
+  rng.shuffle(edit heights)
+  for height in heights[..1 + rng.below(3)] {
+    corners.push((x, height))
+    x += 3 + rng.below(9)
+    corners.push((x, height))
+  }
+
+  corners.push((x, 0))
+  field_of(corners, [corners.size - 2, corners.size - 1])
+}
+
+// The winner's shortages and surpluses as they're printed, whoever gets them.
+fn amounts(request: Request) -> List<Text>? {
+  divide(request).winner.map(best => best.plots.map(plot => "{plot.shortage}").sorted())
+}
+
+// Returns whether the field could be divided.
+fn check_other_orders(seed: u64, share_count: Int) -> Bool {
+  var rng = random.new(seed), steps: List<(Int, Int)> = [(0, 1), (1, 0), (1, 1)]
+  field = if rng.below(3) > 0 {
+    random_terraces(edit rng)
+  } else {
+    field_of(random_corners(edit rng, 12), [0, 1, 2])
+  }
+
+  var weights = List.filled_by(share_count, _ => 1 + rng.below(3))
+  expected = amounts(request_of(field, steps, weights))
+  for _ in 0..3 {
+    rng.shuffle(edit steps)
+    rng.shuffle(edit weights)
+    expect amounts(request_of(field, steps, weights)) == expected
+  }
+
+  expected is not none
+}
+
+test "the order of the shares and directions never changes the amounts" (seed: u64) {
+  _ = check_other_orders(seed, 2 + Int(seed % 3))
+}
+
+test "nor does it on fields of which most can be divided, among up to six growers" {
+  set_time_limit(120s)
+  divided = List.filled_by(50, seed => check_other_orders(u64(seed), 2 + seed % 5))
+  expect divided.count(was_divided => was_divided) > 25
+}
