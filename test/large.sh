@@ -51,3 +51,20 @@ shares >> vast
 divide vast 0
 grep -q "^Fence 5, on the line x = 15$zeros\$" out
 grep -q '^Worst shortage: 0$' out
+
+# A square in six equal shares, where every order ties and half of the fences can't be exact.
+cat > ties <<END
+corner A 0 0
+corner B 6${zeros}3 0
+corner C 6${zeros}3 6${zeros}3
+corner D 0 6${zeros}3
+road A B
+road B C
+direction 0 1
+direction 1 0
+END
+for grower in 1 2 3 4 5 6; do echo "share 1/6 G$grower"; done >> ties
+divide ties 0
+[ "$(grep -c " shortage 3${zeros}1\.5 " out)" -eq 3 ]
+[ "$(grep -c " surplus 3${zeros}1\.5 " out)" -eq 3 ]
+grep -q '^  103,680 valid$' out
