@@ -1,6 +1,6 @@
 // Picks the winner among the divisions that are tried.
-import ./division { Division, Rejection, is_valid }
-import ./fairness { are_equally_fair, does_better, is_fairer }
+import ./division { Division, Rejection, is_valid, the_worst_counts_first }
+import ./fairness { does_better, doing_better_carries_over, is_as_fair, is_fairer }
 import ./fraction { Fraction, at_most }
 
 pub type Contest {
@@ -24,10 +24,7 @@ pub type Contest {
   // The winner does better at the first place where their shortages differ, if there is one.
   claim if @winner is some(best) {
     every division in @tried {
-      if is_valid(division) {
-        does_better(best.shortages(), division.shortages())
-          or are_equally_fair(best.shortages(), division.shortages())
-      }
+      if is_valid(division) { is_as_fair(best.shortages(), division.shortages()) }
     }
   }
 
@@ -52,6 +49,7 @@ pub fn Contest.enter(edit self, take division: Division) {
   }
 
   @valid_count += 1
+  proof if @winner is some(best) { the_worst_counts_first(best, division) }
 
   // Most divisions lose on their worst shortage alone, and that's seen without sorting anything.
   if @record.first() is some(worst) and division.plots.any(plot => worst.is_below(plot.shortage)) {
@@ -60,6 +58,19 @@ pub fn Contest.enter(edit self, take division: Division) {
 
   shortages = division.list_shortages()
   if @winner is not none and not is_fairer(shortages, @record) { return }
+
+  prove every earlier in old @tried {
+    if is_valid(earlier) {
+      does_better(shortages, earlier.shortages()) and at_most(division.worst(), earlier.worst())
+    }
+  } by {
+    // It beats the old winner, and so it beats everything that the old winner did.
+    if is_valid(earlier) {
+      doing_better_carries_over(shortages, @record, earlier.shortages())
+    }
+
+    the_worst_counts_first(division, earlier)
+  }
 
   @record = shortages
   @winner = division

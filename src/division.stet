@@ -1,7 +1,7 @@
 // One way to divide the field, and the rules that it has to meet.
 import big { Integer }
 import ./direction { Direction }
-import ./fairness { sort_worst_first, worst_first }
+import ./fairness { does_better, is_as_fair, sort_worst_first, the_worst_comes_first, worst_first }
 import ./fraction { Fraction, add_up_to, at_most, at_most_is_transitive, is_difference, one_more }
 import ./length { Length }
 import ./sweep { Stretch, Sweep }
@@ -151,6 +151,27 @@ pub fn Division.list_shortages(self) -> List<Fraction> {
   claim result == @shortages()
 
   sort_worst_first(@plots.map(plot => plot.shortage))
+}
+
+// The worst shortage heads the list, so no later place can make up for it.
+pub proof fn the_worst_counts_first(one: Division, other: Division) {
+  claim if is_as_fair(one.shortages(), other.shortages()) { at_most(one.worst(), other.worst()) }
+  claim if any plot in other.plots { not at_most(plot.shortage, one.shortages()[0]) } {
+    does_better(one.shortages(), other.shortages())
+  }
+
+  the_worst_comes_first(one.plots.map(plot => plot.shortage))
+  the_worst_comes_first(other.plots.map(plot => plot.shortage))
+  (first, second) = (one.shortages()[0], other.shortages()[0])
+  prove at_most(one.worst(), first) and at_most(second, other.worst())
+  at_most_is_transitive(one.worst(), first, second)
+  at_most_is_transitive(one.worst(), second, other.worst())
+  prove every plot in other.plots {
+    at_most(plot.shortage, first) or not at_most(second, first)
+  } by {
+    prove at_most(plot.shortage, second)
+    at_most_is_transitive(plot.shortage, second, first)
+  }
 }
 
 pub spec fn is_valid(division: Division) -> Bool {

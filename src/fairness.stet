@@ -1,6 +1,8 @@
 // Lists of shortages, with one for each grower, and which of two lists is fairer. An exact share is
 // 0, and a surplus is below zero.
-import ./fraction { Fraction, at_most, is_same }
+import ./fraction { Fraction, at_most, at_most_is_transitive, is_same }
+
+part proofs/fairness
 
 // The same shortages, from the worst down.
 pub spec fn worst_first(shortages: [Fraction]) -> [Fraction] {
@@ -51,11 +53,15 @@ pub spec fn does_better(one: [Fraction], other: [Fraction]) -> Bool {
   }
 }
 
+pub spec fn is_as_fair(one: [Fraction], other: [Fraction]) -> Bool {
+  does_better(one, other) or are_equally_fair(one, other)
+}
+
 // Both lists run from the worst shortage down.
 pub fn is_fairer(one: [Fraction], other: [Fraction]) -> Bool {
   require one.size == other.size
   claim result == does_better(one, other)
-  claim result or does_better(other, one) or are_equally_fair(other, one)
+  claim result or is_as_fair(other, one)
 
   for at, shortage in one {
     if shortage.is_below(other[at]) { return true }
