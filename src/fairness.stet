@@ -70,3 +70,20 @@ pub fn is_fairer(one: [Fraction], other: [Fraction]) -> Bool {
 
   false
 }
+
+// How many growers are short by `amount` or more.
+spec fn count_short_by(shortages: [Fraction], amount: Fraction) -> Int {
+  shortages.count(shortage => at_most(amount, shortage))
+}
+
+// If `other` leaves fewer growers short by some amount, it leaves more of them short by a larger
+// one. The lists may be in any order.
+pub spec fn leaves_nobody_needlessly_short(one: [Fraction], other: [Fraction]) -> Bool {
+  every amount: Fraction {
+    if count_short_by(other, amount) < count_short_by(one, amount) {
+      any larger: Fraction {
+        not at_most(larger, amount) and count_short_by(one, larger) < count_short_by(other, larger)
+      }
+    }
+  }
+}

@@ -69,3 +69,12 @@ pub spec fn beats(request: Request, one: Division, other: Division) -> Bool {
       or (are_equally_fair(one.shortages(), other.shortages())
         and comes_before(request, one, other)))
 }
+
+// Nobody could have been spared by `other`, unless a larger shortage fell on somebody. This doesn't
+// look at the rule, or at its sorted lists.
+pub spec fn spares_whom_it_can(one: Division, other: Division) -> Bool {
+  leaves_nobody_needlessly_short(
+    one.plots.map(plot => plot.shortage),
+    other.plots.map(plot => plot.shortage),
+  )
+}

@@ -6,7 +6,10 @@ import ./direction { Direction }
 import ./division {
   Division, Line, Plot, Share, Terms, areas, fit_together, gives_access, is_valid, no_land_is_lost,
 }
-import ./fairness { are_equally_fair, does_better }
+import ./fairness {
+  are_equally_fair, does_better, leaves_nobody_needlessly_short,
+  the_fairer_leaves_nobody_needlessly_short,
+}
 import ./field { Field }
 import ./fraction { Fraction, Sum, add_up_to, at_most, is_same, sum_of, total }
 import ./sweep { Sweep }
@@ -57,6 +60,12 @@ pub fn divide(request: Request) -> Contest {
     }
   }
 
+  claim every division: Division {
+    if is_candidate(request, division) and is_valid(division) {
+      result.winner is some(best) and spares_whom_it_can(best, division)
+    }
+  }
+
   var contest = Contest()
   for at, direction in request.directions {
     invariant covers_directions(request, contest.tried, at)
@@ -69,6 +78,7 @@ pub fn divide(request: Request) -> Contest {
 
   proof if contest.winner is some(best) { a_valid_candidate_keeps_the_promises(request, best) }
   proof the_winner_beats_the_rest(request, contest)
+  proof the_winner_spares_whom_it_can(contest)
   contest
 }
 

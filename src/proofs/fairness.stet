@@ -33,3 +33,85 @@ pub proof fn doing_better_carries_over(a: [Fraction], b: [Fraction], c: [Fractio
     order_is_kept(a[at], b[at], c[at])
   }
 }
+
+// In a list that never rises, those who are short by `amount` or more stand at the front.
+proof fn the_short_stand_first(sorted: [Fraction], amount: Fraction) {
+  require never_rises(sorted)
+  claim every at, shortage in sorted {
+    at_most(amount, shortage) == (at < count_short_by(sorted, amount))
+  }
+
+  if sorted.last() is some(last) {
+    earlier = sorted[..sorted.size - 1]
+    the_short_stand_first(earlier, amount)
+    prove every at, shortage in earlier {
+      at_most(amount, shortage) or not at_most(amount, last)
+    } by {
+      at_most_is_transitive(amount, last, shortage)
+    }
+  }
+}
+
+proof fn sorting_keeps_the_count(shortages: [Fraction], amount: Fraction) {
+  claim count_short_by(worst_first(shortages), amount) == count_short_by(shortages, amount)
+}
+
+proof fn a_fair_list_spares_whom_it_can(one: [Fraction], other: [Fraction], amount: Fraction) {
+  require never_rises(one) and never_rises(other) and is_as_fair(one, other)
+  require count_short_by(other, amount) < count_short_by(one, amount)
+  claim any larger in other {
+    not at_most(larger, amount) and count_short_by(one, larger) < count_short_by(other, larger)
+  }
+
+  // At this place `one` has a grower who is short by `amount`, and `other` has none.
+  spared = count_short_by(other, amount)
+  the_short_stand_first(one, amount)
+  the_short_stand_first(other, amount)
+  if spared < other.size { order_is_kept(other[spared], amount, one[spared]) }
+  prove does_better(one, other)
+
+  // So `one` does better at an earlier place.
+  prove every at in 0..min(one.size, other.size) {
+    if agree_until(one, other, at) and not at_most(other[at], one[at]) {
+      not at_most(other[at], amount)
+        and count_short_by(one, other[at]) < count_short_by(other, other[at])
+    }
+  } by {
+    the_short_stand_first(one, other[at])
+    the_short_stand_first(other, other[at])
+    order_is_kept(amount, one[at], other[at])
+  }
+}
+
+pub proof fn the_fairer_leaves_nobody_needlessly_short(one: [Fraction], other: [Fraction]) {
+  claim if is_as_fair(worst_first(one), worst_first(other)) {
+    leaves_nobody_needlessly_short(one, other)
+  }
+
+  if is_as_fair(worst_first(one), worst_first(other)) {
+    prove every amount: Fraction {
+      count_short_by(worst_first(one), amount) == count_short_by(one, amount)
+    } by {
+      sorting_keeps_the_count(one, amount)
+    }
+
+    prove every amount: Fraction {
+      count_short_by(worst_first(other), amount) == count_short_by(other, amount)
+    } by {
+      sorting_keeps_the_count(other, amount)
+    }
+
+    prove every amount: Fraction {
+      if count_short_by(other, amount) < count_short_by(one, amount) {
+        any larger: Fraction {
+          not at_most(larger, amount)
+            and count_short_by(one, larger) < count_short_by(other, larger)
+        }
+      }
+    } by {
+      if count_short_by(other, amount) < count_short_by(one, amount) {
+        a_fair_list_spares_whom_it_can(worst_first(one), worst_first(other), amount)
+      }
+    }
+  }
+}

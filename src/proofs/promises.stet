@@ -122,3 +122,22 @@ proof fn the_winner_beats_the_rest(request: Request, contest: Contest) {
     }
   }
 }
+
+proof fn the_winner_spares_whom_it_can(contest: Contest) {
+  claim if contest.winner is some(best) {
+    every division in contest.tried {
+      if is_valid(division) { spares_whom_it_can(best, division) }
+    }
+  }
+
+  if contest.winner is some(best) {
+    prove every division in contest.tried {
+      if is_valid(division) { spares_whom_it_can(best, division) }
+    } by {
+      the_fairer_leaves_nobody_needlessly_short(
+        best.plots.map(plot => plot.shortage),
+        division.plots.map(plot => plot.shortage),
+      )
+    }
+  }
+}
