@@ -78,3 +78,27 @@ pub spec fn spares_whom_it_can(one: Division, other: Division) -> Bool {
     other.plots.map(plot => plot.shortage),
   )
 }
+
+// Listing the directions in another order changes neither whether there's a winner, nor its
+// amounts.
+pub proof fn the_order_of_directions_changes_no_amount(one: Request, other: Request) {
+  require one.field == other.field
+    and one.shares == other.shares
+    and one.least_frontage == other.least_frontage
+  require is_permutation(one.directions, other.directions)
+  claim if divide(one) returns first
+      and divide(other) returns second
+      and first.winner is some(best) {
+    second.winner is some(rival) and are_equally_fair(best.shortages(), rival.shortages())
+  }
+
+  permutation_has_same_items(one.directions, other.directions)
+  prove every division: Division {
+    is_candidate(one, division) == is_candidate(other, division)
+  } by {
+    if is_candidate(one, division) { a_candidate_stays_one(one, other, division) }
+    if is_candidate(other, division) { a_candidate_stays_one(other, one, division) }
+  }
+
+  the_order_of_trying_changes_no_amount(one, other)
+}

@@ -7,7 +7,7 @@ import ./division {
   Division, Line, Plot, Share, Terms, areas, fit_together, gives_access, is_valid, no_land_is_lost,
 }
 import ./fairness {
-  are_equally_fair, does_better, leaves_nobody_needlessly_short,
+  are_equally_fair, does_better, is_as_fair, leaves_nobody_needlessly_short,
   the_fairer_leaves_nobody_needlessly_short,
 }
 import ./field { Field }

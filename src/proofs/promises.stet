@@ -141,3 +141,45 @@ proof fn the_winner_spares_whom_it_can(contest: Contest) {
     }
   }
 }
+
+// If the same divisions are tried, in whatever order, the winners have the same amounts.
+proof fn the_order_of_trying_changes_no_amount(one: Request, other: Request) {
+  require every division: Division { is_candidate(one, division) == is_candidate(other, division) }
+  claim if divide(one) returns first and divide(other) returns second {
+    if first.winner is some(best) {
+      second.winner is some(rival) and are_equally_fair(best.shortages(), rival.shortages())
+    }
+  }
+
+  if divide(one) returns first and divide(other) returns second and first.winner is some(best) {
+    prove first.tried.has(best)
+      and is_candidate(one, best)
+      and is_candidate(other, best)
+      and second.tried.has(best)
+    if second.winner is some(rival) {
+      prove second.tried.has(rival) and is_candidate(other, rival) and first.tried.has(rival)
+      prove is_as_fair(best.shortages(), rival.shortages())
+      prove is_as_fair(rival.shortages(), best.shortages())
+    }
+  }
+}
+
+// The divisions that are tried in one direction don't depend on the other directions.
+proof fn a_candidate_stays_one(one: Request, other: Request, division: Division) {
+  require one.field == other.field
+    and one.shares == other.shares
+    and one.least_frontage == other.least_frontage
+  require every direction in one.directions { other.directions.has(direction) }
+  require is_candidate(one, division)
+  claim is_candidate(other, division)
+
+  sweep = Sweep(one.field, division.direction())
+  prove every at, plot in division.plots {
+    may_follow(other, sweep, division.plots[..at], plot)
+  } by {
+    prove may_follow(one, sweep, division.plots[..at], plot)
+    behind = placed(one.shares, division.plots[..at] + [plot])
+    prove stops_after(behind, other, sweep) returns _
+    prove stops_after(behind, other, sweep) == stops_after(behind, one, sweep)
+  }
+}
