@@ -166,12 +166,7 @@ pub proof fn the_worst_counts_first(one: Division, other: Division) {
   prove at_most(one.worst(), first) and at_most(second, other.worst())
   at_most_is_transitive(one.worst(), first, second)
   at_most_is_transitive(one.worst(), second, other.worst())
-  prove every plot in other.plots {
-    at_most(plot.shortage, first) or not at_most(second, first)
-  } by {
-    prove at_most(plot.shortage, second)
-    at_most_is_transitive(plot.shortage, second, first)
-  }
+  prove every plot in other.plots { at_most(plot.shortage, first) or not at_most(second, first) }
 }
 
 pub spec fn is_valid(division: Division) -> Bool {

@@ -30,7 +30,6 @@ pub fn sort_worst_first(take shortages: List<Fraction>) -> List<Fraction> {
 
     place = sorted.find_where(each => each.is_below(shortage)) else sorted.size
     prove place == (sorted.find_where(each => not at_most(shortage, each)) else sorted.size)
-    prove (old shortages)[..at + 1][..at] == (old shortages)[..at]
     sorted.insert(place, shortage)
   }
 

@@ -92,7 +92,6 @@ pub proof fn the_order_of_directions_changes_no_amount(one: Request, other: Requ
     second.winner is some(rival) and are_equally_fair(best.shortages(), rival.shortages())
   }
 
-  permutation_has_same_items(one.directions, other.directions)
   prove every division: Division {
     is_candidate(one, division) == is_candidate(other, division)
   } by {

@@ -5,20 +5,13 @@ pub proof fn the_worst_comes_first(shortages: [Fraction]) {
   require shortages.size > 0
   claim shortages.has(worst_first(shortages)[0])
   claim every shortage in shortages { at_most(shortage, worst_first(shortages)[0]) }
-
-  permutation_has_same_items(worst_first(shortages), shortages)
 }
 
-// Comparing two amounts gives the same answer however each is written.
+// Two comparisons in a row make one, however the amounts are written.
 proof fn order_is_kept(a: Fraction, b: Fraction, c: Fraction) {
   claim if is_same(a, b) and is_same(b, c) { is_same(a, c) }
   claim if not at_most(b, a) and at_most(b, c) { not at_most(c, a) }
   claim if at_most(a, b) and not at_most(c, b) { not at_most(c, a) }
-
-  at_most_is_transitive(a, b, c)
-  at_most_is_transitive(c, b, a)
-  at_most_is_transitive(b, c, a)
-  at_most_is_transitive(c, a, b)
 }
 
 pub proof fn doing_better_carries_over(a: [Fraction], b: [Fraction], c: [Fraction]) {
@@ -29,8 +22,6 @@ pub proof fn doing_better_carries_over(a: [Fraction], b: [Fraction], c: [Fractio
     (if is_same(a[at], b[at]) and is_same(b[at], c[at]) { is_same(a[at], c[at]) })
       and (if not at_most(b[at], a[at]) and at_most(b[at], c[at]) { not at_most(c[at], a[at]) })
       and (if at_most(a[at], b[at]) and not at_most(c[at], b[at]) { not at_most(c[at], a[at]) })
-  } by {
-    order_is_kept(a[at], b[at], c[at])
   }
 }
 
@@ -44,16 +35,8 @@ proof fn the_short_stand_first(sorted: [Fraction], amount: Fraction) {
   if sorted.last() is some(last) {
     earlier = sorted[..sorted.size - 1]
     the_short_stand_first(earlier, amount)
-    prove every at, shortage in earlier {
-      at_most(amount, shortage) or not at_most(amount, last)
-    } by {
-      at_most_is_transitive(amount, last, shortage)
-    }
+    prove every at, shortage in earlier { at_most(amount, shortage) or not at_most(amount, last) }
   }
-}
-
-proof fn sorting_keeps_the_count(shortages: [Fraction], amount: Fraction) {
-  claim count_short_by(worst_first(shortages), amount) == count_short_by(shortages, amount)
 }
 
 proof fn a_fair_list_spares_whom_it_can(one: [Fraction], other: [Fraction], amount: Fraction) {
@@ -79,7 +62,6 @@ proof fn a_fair_list_spares_whom_it_can(one: [Fraction], other: [Fraction], amou
   } by {
     the_short_stand_first(one, other[at])
     the_short_stand_first(other, other[at])
-    order_is_kept(amount, one[at], other[at])
   }
 }
 
@@ -89,18 +71,6 @@ pub proof fn the_fairer_leaves_nobody_needlessly_short(one: [Fraction], other: [
   }
 
   if is_as_fair(worst_first(one), worst_first(other)) {
-    prove every amount: Fraction {
-      count_short_by(worst_first(one), amount) == count_short_by(one, amount)
-    } by {
-      sorting_keeps_the_count(one, amount)
-    }
-
-    prove every amount: Fraction {
-      count_short_by(worst_first(other), amount) == count_short_by(other, amount)
-    } by {
-      sorting_keeps_the_count(other, amount)
-    }
-
     prove every amount: Fraction {
       if count_short_by(other, amount) < count_short_by(one, amount) {
         any larger: Fraction {

@@ -34,7 +34,6 @@ proof fn a_candidate_shares_out_the_field(request: Request, division: Division) 
   prove may_follow(request, sweep, plots[..0], plots[0])
   prove plots[0].from.area_behind.top() == 0
   prove may_follow(request, sweep, earlier, last) and earlier + [last] == plots
-  prove last.to.position == sweep.last
   prove is_same(last.to.area_behind, request.field.area)
   no_land_is_lost(division, plots.size)
 }
@@ -152,12 +151,7 @@ proof fn the_order_of_trying_changes_no_amount(one: Request, other: Request) {
   }
 
   if divide(one) returns first and divide(other) returns second and first.winner is some(best) {
-    prove first.tried.has(best)
-      and is_candidate(one, best)
-      and is_candidate(other, best)
-      and second.tried.has(best)
     if second.winner is some(rival) {
-      prove second.tried.has(rival) and is_candidate(other, rival) and first.tried.has(rival)
       prove is_as_fair(best.shortages(), rival.shortages())
       prove is_as_fair(rival.shortages(), best.shortages())
     }
