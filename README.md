@@ -77,8 +77,8 @@ fences further away isn't found, even if it's valid or fairer.
 
 Each valid division's shortages are listed from the worst down, as areas, with one for each grower.
 An exact share counts as 0, and a surplus as a shortage below zero. The first place at which two
-lists differ decides, and the smaller number wins. So the worst shortage comes first, then the second
-worst, and so on, in whichever direction the fences run.
+lists differ decides, and the smaller number wins. So the worst shortage comes first, then the
+second worst, and so on. That holds between directions, as well as within one.
 
 - 20, 0, -20 beats 20, 20, -40, which leaves a second grower short.
 - 20, -10, -10 beats 20, 0, -20, since it spreads the spare land more evenly.
@@ -92,7 +92,8 @@ or the directions in another order may change who gets which amount, but never t
 
 The proofs run from the request, once it has been read, to the winner, before it's printed. They
 cover every run that finishes, and don't show that it will. src/candidates.stet says which divisions
-have to be tried, and src/promises.stet what the winner has to be.
+have to be tried, src/fairness.stet how two are compared, and src/promises.stet what the winner has
+to be.
 
 **Proved**
 - The search tries every listed direction, every order of the shares and every combination of the
@@ -111,8 +112,14 @@ have to be tried, and src/promises.stet what the winner has to be.
   That comparison is exact, even for a frontage that's a sum of square roots.
 - There's a winner just when one of the divisions tried is valid. The winner is valid, and no other
   valid one has a smaller worst shortage. The count of valid divisions is right.
-- A tie goes to the direction that was listed first. Within one direction it's settled by the first
-  plot that differs, going across the field: the share listed first, and then the lower position.
+- A division's list holds each grower's exact shortage once, from the worst down. No valid division
+  that was tried does better than the winner at the first place where their lists differ.
+- Nobody is needlessly short. If another valid division that was tried leaves fewer growers short by
+  some amount or more, then it leaves more of them short by a larger amount or more.
+- Where the lists are the same all the way down, the tie goes to the direction that was listed
+  first. Within one direction it's settled by the first plot that differs, going across the field:
+  the share listed first, and then the lower position.
+- Listing the directions in another order changes neither whether there's a winner nor its amounts.
 
 **Checked on every run**
 - The agreed fractions add up to exactly 1, no grower or direction comes twice, and the field's area
@@ -124,6 +131,8 @@ have to be tried, and src/promises.stet what the winner has to be.
   ends, and how much road borders a plot. So is the step from "each fence is one stretch" to "each
   share is one piece", and that the area only grows as a fence moves on, so that a fence has just
   one exact place.
+- That listing the shares in another order changes none of the amounts. The winner is proved to be
+  the fairest of those tried, but that the same divisions are tried in either order is only tested.
 - The counts of rejected divisions.
 - Reading the input: turning its corners and roads into a boundary, refusing one that meets itself,
   and numbering the lines that run in a direction.
