@@ -1,7 +1,9 @@
 # Notes
 
 ## Open questions about the spec
-None.
+- Should a building be refused if its corners are all in the field, but a wall between two of them
+  passes outside, as across a notch? The ticket only refuses a point outside the field, so such a
+  site is accepted, and all of it that's in the field goes to one grower.
 
 ## Rules that must always hold
 1. No land is lost or counted twice: the growers' areas add up exactly to the field's.
@@ -16,12 +18,15 @@ None.
    an exact share as 0 and a surplus below zero.
 8. Listing the shares or the directions in another order never changes the amounts of shortage and
    surplus that are printed, though it may change who gets which.
+9. Every site lies wholly in the plot of the grower printed for it, who is its keeper if it has one,
+   and no fence comes nearer than the clearance.
+10. Without sites, every order of the shares is tried with each fence at every whole position up to
+    one step from its exact place, and nothing else is.
 
 ## Other rules
-- Only of divisions whose shortages are the same all the way down does the first tried win.
-  Directions are tried in the order given. Within one, the first share listed is tried first on the
-  west side (the south side, for fences that run east to west), with its fence at the lowest
-  position, and so on across the field.
+- Of divisions whose shortages are the same all the way down, the direction listed first wins.
+  Within one, the first plot that differs decides, counting from the west side (the south side, for
+  fences that run east to west): the share listed first wins, and then the lower position.
 - A slanting fence stands on any line of its direction through a point with whole coordinates. Such
   a line is `ax + by = k` for a whole `k`, where `a` and `b` have no common factor. The fence's ends
   needn't be whole.
@@ -29,8 +34,14 @@ None.
   against a sixth as against a half.
 - One frontage applies to all, and a share's stretches of road are added up. If the growers give no
   length, any will do, but a single point never does.
-- A fence stands at most one step from its exact place, even if a valid or fairer division lies
-  further away.
+- A fence stands at most one step from its aim, even if a valid or fairer division lies further
+  away. Only a site moves it further: if all of those positions are barred, it's pinned at the
+  nearest unbarred one on each side in turn, and the unpinned fences are aimed again so that the
+  growers between two pins have the same shortage or surplus.
+- A fence's whole line has to keep clear of a site, even where that line is outside the field. The
+  field's own boundary needn't. `clearance 0` is the same as none, so a fence still can't touch one.
+- A second `keep` for a site is refused even if it names the same grower.
+- A site's name is printed, so like a grower's it can't have control characters.
 - A `#` begins a comment, even in a grower's name, so `share 1/2 Farm #2` names the grower "Farm".
 - A direction that repeats another, or its opposite or a multiple, is only tried once.
 - A road that lies along a fence's line counts for the share whose land it borders.
