@@ -65,6 +65,24 @@ pub fn Field.new(corners: [Point], roads: Set<Int>) -> Field {
   Field { edges: backwards(edges), area: area.neg() }
 }
 
+// Whether the point is in the field or on its boundary.
+pub fn Field.contains(self, point: Point) -> Bool {
+  @edges.any(edge => edge.passes_through(point))
+    or @edges.count(edge => edge.crosses_east_of(point)) % 2 == 1
+}
+
+fn Edge.passes_through(self, point: Point) -> Bool {
+  side_of(point, self) == 0 and point.minus(@from).dot(point.minus(@to)).sign() <= 0
+}
+
+// Whether a walk due east from the point crosses the edge. A corner that's level with the point
+// counts as south of it, so that only one of the corner's edges is crossed, or else both or
+// neither.
+fn Edge.crosses_east_of(self, point: Point) -> Bool {
+  (starts_north, ends_north) = (@from.y.compare(point.y) > 0, @to.y.compare(point.y) > 0)
+  starts_north != ends_north and (side_of(point, self) > 0) == ends_north
+}
+
 fn backwards(edges: [Edge]) -> List<Edge> {
   claim if is_closed(edges) { is_closed(result) }
   claim shoelace(result) == -shoelace(edges)

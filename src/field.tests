@@ -1,4 +1,5 @@
-import ./fixtures { field_of }
+import random
+import ./fixtures { field_of, random_corners, u_shape }
 
 test "the area is exact, whichever way round the corners go" {
   expect "{field_of([(0, 0), (3, 0), (0, 3)]).area}" == "9/2"
@@ -60,4 +61,41 @@ test "a field is accepted just when a walk round it never visits a point twice" 
   var is_accepted = true
   _ = field_of(corners) catch _ { is_accepted = false }
   expect is_accepted == is_simple
+}
+
+test "a field contains its land and its boundary, but not a notch" {
+  field = field_of(u_shape)
+  for (x, y) in [(1, 1), (1, 2), (5, 2), (0, 0), (3, 2), (4, 4), (6, 6), (1, 6)] {
+    expect field.contains(Point.of(x, y))
+  }
+
+  for (x, y) in [(3, 3), (3, 6), (-1, 0), (-1, 2), (-1, 6), (7, 2), (0, 7), (4, 7)] {
+    expect not field.contains(Point.of(x, y))
+  }
+}
+
+// Seen from inside, the boundary goes all the way round. Seen from outside, it turns back.
+fn is_surrounded(corners: [(Int, Int)], x: Int, y: Int) -> Bool {
+  var angle = 0.0
+  for at, corner in corners {
+    next = corners[(at + 1) % corners.size]
+    a = (corner.0 - x, corner.1 - y)
+    b = (next.0 - x, next.1 - y)
+    (cross, dot) = (a.0 * b.1 - a.1 * b.0, a.0 * b.0 + a.1 * b.1)
+    if cross == 0 and dot <= 0 { return true }
+    angle += F64(cross).atan2(F64(dot))
+  }
+
+  angle.abs() > 3.0
+}
+
+test "a field contains just the points that its boundary surrounds" (seed: u64) {
+  var rng = random.new(seed)
+  corners = random_corners(edit rng, 8)
+  (field, (east, north)) = (field_of(corners), corners[0])
+  for x in east - 8..=east + 8 {
+    for y in north - 8..=north + 8 {
+      expect field.contains(Point.of(x, y)) == is_surrounded(corners, x, y)
+    }
+  }
 }
