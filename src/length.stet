@@ -120,7 +120,7 @@ pub fn Length.floor_times(self, factor: Integer) -> Integer {
 }
 
 // Rounds down. The library's square root isn't proved, so its answer is checked.
-fn square_root(number: Integer) -> Integer {
+pub fn square_root(number: Integer) -> Integer {
   claim result.value() >= 0
   claim result.value() * result.value()
     <= number.value()
