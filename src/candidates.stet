@@ -64,27 +64,14 @@ spec fn terms_of(request: Request) -> Terms {
   Terms { field_area: request.field.area, least_frontage: request.least_frontage }
 }
 
-// The order that settles ties: by direction as listed, and then by the first plot that differs.
-pub spec fn comes_before(request: Request, one: Division, other: Division) -> Bool {
-  if one.direction() != other.direction() {
-    return rank(request.directions, one.direction()) < rank(request.directions, other.direction())
-  }
-
-  any at in 0..min(one.plots.size, other.plots.size) {
-    one.plots[..at] == other.plots[..at] and is_tried_first(request, one.plots[at], other.plots[at])
-  }
+pub spec fn listing_of(request: Request) -> Listing {
+  Listing { directions: request.directions, shares: request.shares }
 }
-
-// Plots go by share as listed, and then by the position of the far fence.
-spec fn is_tried_first(request: Request, one: Plot, other: Plot) -> Bool {
-  if one.share == other.share { return one.to.position.value() < other.to.position.value() }
-  rank(request.shares, one.share) < rank(request.shares, other.share)
-}
-
-spec fn rank<T: Exact>(items: [T], item: T) -> Int { items.find(item) else items.size }
 
 pub spec fn are_in_order(request: Request, divisions: [Division]) -> Bool {
   every second in 0..divisions.size {
-    every first in 0..second { comes_before(request, divisions[first], divisions[second]) }
+    every first in 0..second {
+      comes_before(listing_of(request), divisions[first], divisions[second])
+    }
   }
 }

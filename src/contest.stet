@@ -2,8 +2,10 @@
 import ./division { Division, Rejection, is_valid, the_worst_counts_first }
 import ./fairness { does_better, doing_better_carries_over, is_as_fair, is_fairer }
 import ./fraction { Fraction, at_most }
+import ./precedence { Listing, comes_before }
 
 pub type Contest {
+  pub readonly listing: Listing,
   pub readonly winner: Division? = none,
   pub readonly valid_count: Size = 0,
   record: List<Fraction> = [],  // The winner's shortages, from the worst down.
@@ -28,19 +30,21 @@ pub type Contest {
     }
   }
 
-  // On a tie the first one tried wins: every valid division before the winner is strictly worse.
+  // A tie goes by the listing: every valid division that comes before the winner is strictly worse.
   claim if @winner is some(best) {
-    @tried.find(best) is some(place) and every earlier in @tried[..place] {
-      if is_valid(earlier) { does_better(best.shortages(), earlier.shortages()) }
+    every division in @tried {
+      if is_valid(division) and comes_before(@listing, division, best) {
+        does_better(best.shortages(), division.shortages())
+      }
     }
   }
 
   claim @valid_count == @tried.count(division => is_valid(division))
 
-pub fn Contest.new() -> Contest { Contest {} }
+pub fn Contest.new(take listing: Listing) -> Contest { Contest { listing } }
 
 pub fn Contest.enter(edit self, take division: Division) {
-  claim @tried == old @tried + [old division]
+  claim @tried == old @tried + [old division] and @listing == old @listing
 
   @tried = proof_only(@tried + [division])
   if division.rejection() is some(reason) {
@@ -57,7 +61,9 @@ pub fn Contest.enter(edit self, take division: Division) {
   }
 
   shortages = division.list_shortages()
-  if @winner is not none and not is_fairer(shortages, @record) { return }
+  if @winner is some(best) and not is_fairer(shortages, @record) {
+    if not @listing.puts_first(division, best) or is_fairer(@record, shortages) { return }
+  }
 
   prove every earlier in old @tried {
     if is_valid(earlier) {

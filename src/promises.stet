@@ -62,12 +62,12 @@ spec fn treats_its_grower_fairly(request: Request, plot: Plot) -> Bool {
 }
 
 // Its worst shortage is no larger. It does better at the first place where their shortages differ,
-// or they're the same all the way down and it's tried first.
+// or they're the same all the way down and it comes first by the listing.
 pub spec fn beats(request: Request, one: Division, other: Division) -> Bool {
   at_most(one.worst(), other.worst())
     and (does_better(one.shortages(), other.shortages())
       or (are_equally_fair(one.shortages(), other.shortages())
-        and comes_before(request, one, other)))
+        and comes_before(listing_of(request), one, other)))
 }
 
 // Nobody could have been spared by `other`, unless a larger shortage fell on somebody. This doesn't

@@ -12,6 +12,7 @@ import ./fairness {
 }
 import ./field { Field }
 import ./fraction { Fraction, Sum, add_up_to, at_most, is_same, sum_of, total }
+import ./precedence { Listing, comes_before, rank }
 import ./sweep { Sweep }
 
 part candidates, promises, proofs/search, proofs/coverage, proofs/promises
@@ -66,7 +67,7 @@ pub fn divide(request: Request) -> Contest {
     }
   }
 
-  var contest = Contest()
+  var contest = Contest(Listing { directions: request.directions, shares: request.shares })
   for at, direction in request.directions {
     invariant covers_directions(request, contest.tried, at)
 

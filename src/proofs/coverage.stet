@@ -120,7 +120,7 @@ proof fn one_more_stop(
   }
 
   prove every one in earlier {
-    every other in later { comes_before(request, one, other) }
+    every other in later { comes_before(listing_of(request), one, other) }
   } by {
     prove earlier.has(one) and later.has(other)
     prove completes(request, sweep, start, one)
@@ -217,6 +217,6 @@ proof fn one_more_direction(
   }
 
   prove every one in earlier {
-    every other in later { comes_before(request, one, other) }
+    every other in later { comes_before(listing_of(request), one, other) }
   }
 }
