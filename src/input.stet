@@ -5,7 +5,8 @@ import ./direction { Direction }
 import ./division { Share }
 import ./field { Field, Flaw, Point }
 import ./fraction { Fraction }
-import ./search { Request, Shares, max_shares, total_part }
+import ./group { max_shares, total_part }
+import ./search { Request, Shares }
 
 pub data Mistake { line: Size? = none, message: Text }
 

@@ -11,13 +11,12 @@ import ./fairness {
   the_fairer_leaves_nobody_needlessly_short,
 }
 import ./field { Field }
-import ./fraction { Fraction, Sum, add_up_to, at_most, is_same, sum_of, total }
+import ./fraction { Fraction, add_up_to, at_most, is_same }
+import ./group { Group, has_share, max_shares, members, members_of, part_for, total_part }
 import ./precedence { Listing, comes_before, rank }
 import ./sweep { Sweep }
 
 part candidates, promises, proofs/search, proofs/coverage, proofs/promises
-
-pub const max_shares = 6
 
 pub type Shares = List<Share>
   where 1 <= it.size <= max_shares,
@@ -25,14 +24,6 @@ pub type Shares = List<Share>
     every at, share in it {
       every earlier in it[..at] { earlier.grower != share.grower }
     }
-
-spec fn part_for(shares: [Share]) -> Sum { sum_of(shares.map(share => share.part)) }
-
-pub fn total_part(shares: [Share]) -> Fraction {
-  claim result.top() * part_for(shares).bottom == part_for(shares).top * result.bottom()
-
-  total(shares.map(share => share.part))
-}
 
 fn makes_a_whole(shares: [Share]) -> Bool {
   claim result == (part_for(shares).top == part_for(shares).bottom)
@@ -83,11 +74,6 @@ pub fn divide(request: Request) -> Contest {
   contest
 }
 
-// A set of shares, with one bit for each.
-type Group = Int where 0 <= it < 1 << max_shares
-
-fn has_share(group: Group, share: Size) -> Bool { (group >> share) & 1 == 1 }
-
 // The search in one direction. A fence's place depends on which shares are behind it, and not on
 // their order, so most lines and plots are used by many divisions and are only worked out once.
 type Search {
@@ -121,15 +107,9 @@ fn Search.new(request: Request, direction: Direction) -> Search {
 }
 
 fn lines_after(group: Group, request: Request, sweep: Sweep) -> List<Frozen<Line>> {
-  claim are_lines_after(members(group, request.shares), request, sweep, result)
+  claim are_lines_after(members_of(group, request.shares), request, sweep, result)
 
-  var behind = List<Share>()
-  for at, share in request.shares {
-    invariant behind == members(group, request.shares[..at])
-
-    if has_share(group, at) { behind.push(share) }
-  }
-
+  behind = members(group, request.shares)
   stops_after(behind, request, sweep).map(position => Frozen.of(Line.at(sweep, position)))
 }
 

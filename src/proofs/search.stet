@@ -7,15 +7,6 @@ spec fn is_sweep_for(request: Request, sweep: Sweep) -> Bool {
     and Sweep(request.field, sweep.direction) == sweep
 }
 
-spec fn members(group: Group, shares: [Share]) -> [Share] {
-  require shares.size <= max_shares
-  claim result.size <= shares.size
-
-  last = shares.last() else return []
-  earlier = members(group, shares[..shares.size - 1])
-  if has_share(group, shares.size - 1) { earlier + [last] } else { earlier }
-}
-
 spec fn positions_of(lines: [Frozen<Line>]) -> [Integer] { lines.map(line => line.position) }
 
 spec fn are_lines_after(
@@ -32,7 +23,7 @@ spec fn are_lines_after(
 
 spec fn are_lines_for(request: Request, sweep: Sweep, lines: [List<Frozen<Line>>]) -> Bool {
   lines.size == 1 << request.shares.size and every group in 0..lines.size {
-    are_lines_after(members(group, request.shares), request, sweep, lines[group])
+    are_lines_after(members_of(group, request.shares), request, sweep, lines[group])
   }
 }
 
@@ -68,7 +59,7 @@ spec fn is_group_of(group: Group, shares: [Share], plots: [Frozen<Plot>]) -> Boo
 
 proof fn members_are_placed(group: Group, shares: [Share], plots: [Frozen<Plot>]) {
   require is_group_of(group, shares, plots)
-  claim members(group, shares) == placed(shares, plots)
+  claim members_of(group, shares) == placed(shares, plots)
 
   if shares.size > 0 { members_are_placed(group, shares[..shares.size - 1], plots) }
 }

@@ -1,0 +1,59 @@
+import ./field { Point }
+import ./fixtures { direction_of, field_of, whole }
+import ./sites { Site }
+
+// A rectangle 120 wide, in which every step of a fence moves 10.
+fn aimer_of(weights: [Int], sites: [Site] = []) -> Aimer {
+  shares = List.filled_by(weights.size, at => Share {
+    grower: "{at}",
+    part: Fraction.of(weights[at], weights.sum()),
+  })
+
+  field = field_of([(0, 0), (120, 0), (120, 10), (0, 10)])
+  Aimer(Ground(field, shares, Sites { all: sites }, direction_of(0, 1)))
+}
+
+fn barn(west: Int, east: Int, keeper: Text? = none) -> Site {
+  Site { name: "barn", points: [Point.of(west, 1), Point.of(east, 2)], keeper }
+}
+
+// `pinned` has the numbers of some fences, each with its position.
+fn Aimer.step(edit self, order: [Size], pinned: [(Int, Int)] = []) -> Text {
+  var pins = @ground.first_pins()
+  for (fence, position) in pinned { pins[fence] = whole(position) }
+  "{@next_step(order, pins)}"
+}
+
+test "with only the ends pinned, each fence is aimed at its exact place" {
+  var aimer = aimer_of([3, 2, 2])
+  expect aimer.step([0, 1, 2]) == "combine([[0], [51, 52], [85, 86], [120]])"
+  expect aimer.step([2, 0, 1]) == "combine([[0], [34, 35], [85, 86], [120]])"
+}
+
+test "the growers between two pins are short by the same area, whatever their shares" {
+  var aimer = aimer_of([1, 4, 1])
+  expect aimer.step([0, 1, 2], [(1, 30)]) == "combine([[0], [30], [104, 105, 106], [120]])"
+  expect aimer.step([0, 1, 2], [(2, 110)]) == "combine([[0], [24, 25, 26], [110], [120]])"
+}
+
+test "that may leave a small share no land, and so does a pin at or past an end" {
+  var aimer = aimer_of([1, 4, 1])
+  expect aimer.step([0, 1, 2], [(1, 59)]) == "combine([[0], [59], [119, 120], [120]])"
+  expect aimer.step([0, 1, 2], [(1, each(60, 0, -5, 120, 125))]) == "no_land"
+}
+
+test "a fence keeps those of its positions that aren't barred" {
+  var aimer = aimer_of([1, 1], [barn(60, 60)])
+  expect aimer.step([0, 1]) == "combine([[0], [59, 61], [120]])"
+}
+
+test "the first fence that has none is pinned, on each side that has room" {
+  var aimer = aimer_of([1, 1, 1], [barn(35, 50), barn(70, 85), barn(86, 120)])
+  expect aimer.step([0, 1, 2]) == "pin(1, [34, 51])"
+  expect aimer.step([0, 1, 2], [(1, 34)]) == "pin(2, [69, 121])"
+
+  aimer = aimer_of([1, 1, 1], [barn(90, 95, "0"), barn(10, 12, "1")])
+  expect aimer.step([0, 1, 2]) == "pin(1, [])"
+  expect aimer.step([1, 0, 2]) == "pin(2, [96])"
+  expect aimer.step([2, 1, 0]) == "pin(1, [9])"
+}
