@@ -5,9 +5,11 @@ import ./direction { Direction }
 import ./division { Share }
 import ./field { Field }
 import ./fraction { Fraction }
-import ./group { Group, group_of, members, total_part }
+import ./group { Group, group_of, max_shares, members, total_part }
 import ./sites { Obstacles, Sites }
 import ./sweep { Sweep }
+
+part steps
 
 // A line that stays where it is, and the shares on its lower side.
 data Pin { position: Integer, behind: Group }
@@ -17,7 +19,7 @@ data Run { from: Pin, to: Pin }
 
 // `order` has the shares' numbers, going across the field. `pins` has a place for each line around
 // their plots, so plot `at` lies between lines `at` and `at + 1`. The first and last are pinned.
-fn run_of(order: [Size], pins: [Integer?], plot: Size) -> Run {
+fn run_of(order: [Int], pins: [Integer?], plot: Size) -> Run {
   var from = plot, to = plot + 1
   while pins[from] is none { from -= 1 }
   while pins[to] is none { to += 1 }
@@ -109,7 +111,7 @@ pub type Aimer {
 pub fn Aimer.new(take ground: Ground) -> Aimer { Aimer { ground } }
 
 // Aims the unpinned fences, and says what has to be done next.
-pub fn Aimer.next_step(edit self, order: [Size], pins: [Integer?]) -> Step {
+pub fn Aimer.next_step(edit self, order: [Int], pins: [Integer?]) -> Step {
   for plot in 0..order.size {
     if pins[plot] is not none and not @gives_land(run_of(order, pins, plot)) { return :no_land }
   }

@@ -18,7 +18,7 @@ fn barn(west: Int, east: Int, keeper: Text? = none) -> Site {
 }
 
 // `pinned` has the numbers of some fences, each with its position.
-fn Aimer.step(edit self, order: [Size], pinned: [(Int, Int)] = []) -> Text {
+fn Aimer.step(edit self, order: [Int], pinned: [(Int, Int)] = []) -> Text {
   var pins = @ground.first_pins()
   for (fence, position) in pinned { pins[fence] = whole(position) }
   "{@next_step(order, pins)}"

@@ -82,4 +82,7 @@ pub fn Contest.enter(edit self, take division: Division) {
   @winner = division
 }
 
+// Counts one division that was given up before all of its fences were placed.
+pub fn Contest.reject(edit self, reason: Rejection) { @rejections.increment(reason) }
+
 pub fn Contest.rejected_count(self, reason: Rejection) -> Int { @rejections.get(reason) else 0 }

@@ -31,7 +31,7 @@ test "the smallest worst shortage wins, wherever it comes" {
 test "a fairer division that's rejected doesn't win" {
   contest = contest_of(triangle, [2, 3, 6, 1], frontage: 3)
   expect contest.has_fence_at(3) and contest.valid_count == 1
-  expect Rejection.all.map(reason => contest.rejected_count(reason)) == [1, 0, 2]
+  expect Rejection.all.map(reason => contest.rejected_count(reason)) == [1, 0, 2, 0]
 }
 
 test "the lower of two equals wins, whichever is tried first" {

@@ -175,7 +175,7 @@ pub spec fn is_valid(division: Division) -> Bool {
   }
 }
 
-pub type Rejection = no_land | in_pieces | no_access
+pub type Rejection = no_land | in_pieces | no_access | no_room
 
 // Returns the first rule that the division breaks.
 //

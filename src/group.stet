@@ -9,7 +9,7 @@ pub type Group = Int where 0 <= it < 1 << max_shares
 
 pub fn has_share(group: Group, share: Size) -> Bool { (group >> share) & 1 == 1 }
 
-pub fn group_of(numbers: [Size]) -> Group {
+pub fn group_of(numbers: [Int]) -> Group {
   var group: Group = 0
   for number in numbers { group = group | (1 << number) }
   group

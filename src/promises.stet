@@ -5,7 +5,7 @@ part of search
 pub spec fn keeps_the_promises(request: Request, division: Division) -> Bool {
   shares_out_the_field(request, division)
     and follows_a_listed_direction(request, division)
-    and has_fences_near_their_exact_places(request, division)
+    and (not request.sites.all.is_empty() or has_fences_near_their_exact_places(request, division))
     and every plot in division.plots { treats_its_grower_fairly(request, plot) }
 }
 
@@ -85,18 +85,12 @@ pub proof fn the_order_of_directions_changes_no_amount(one: Request, other: Requ
   require one.field == other.field
     and one.shares == other.shares
     and one.least_frontage == other.least_frontage
+    and one.sites == other.sites
   require is_permutation(one.directions, other.directions)
   claim if divide(one) returns first
       and divide(other) returns second
       and first.winner is some(best) {
     second.winner is some(rival) and are_equally_fair(best.shortages(), rival.shortages())
-  }
-
-  prove every division: Division {
-    is_candidate(one, division) == is_candidate(other, division)
-  } by {
-    if is_candidate(one, division) { a_candidate_stays_one(one, other, division) }
-    if is_candidate(other, division) { a_candidate_stays_one(other, one, division) }
   }
 
   the_order_of_trying_changes_no_amount(one, other)

@@ -49,6 +49,7 @@ table explanation(reason: Rejection) -> Str {
   :no_land   => "a share gets no land"
   :in_pieces => "a share falls into separate pieces"
   :no_access => "a share lacks road frontage"
+  :no_room   => "the sites leave no room for a fence"
 }
 
 fn balance(shortage: Fraction) -> Text {

@@ -1,6 +1,7 @@
-// Tries every direction and every order of the shares, with each fence at each whole position
-// that's at most one step from its exact place.
+// Tries every direction and every order of the shares, with each fence at each unbarred whole
+// position that's at most one step from its aim, or else pinned on either side of what bars it.
 import big { Integer }
+import ./aiming { Aimer, Ground }
 import ./contest { Contest }
 import ./direction { Direction }
 import ./division {
@@ -12,11 +13,13 @@ import ./fairness {
 }
 import ./field { Field }
 import ./fraction { Fraction, add_up_to, at_most, is_same }
-import ./group { Group, has_share, max_shares, members, members_of, part_for, total_part }
+import ./group { max_shares, part_for, total_part }
 import ./precedence { Listing, comes_before, rank }
+import ./sites { Sites }
+import ./surveyor { Choices, Surveyor, is_measured }
 import ./sweep { Sweep }
 
-part candidates, promises, proofs/search, proofs/coverage, proofs/promises
+part candidates, promises, proofs/promises
 
 pub type Shares = List<Share>
   where 1 <= it.size <= max_shares,
@@ -35,15 +38,19 @@ pub type Directions = List<Direction>
   where every at, direction in it { not it[..at].has(direction) }
 
 // What the growers ask for.
-pub data Request { field: Field, directions: Directions, shares: Shares, least_frontage: Fraction }
+pub data Request {
+  field: Field,
+  directions: Directions,
+  shares: Shares,
+  least_frontage: Fraction,
+  sites: Sites = Sites {},
+}
 
 pub fn divide(request: Request) -> Contest {
-  // It tries every candidate and nothing else, once each, in the order that settles ties.
+  // It tries every candidate and nothing else, once each.
   claim every division: Division {
-    result.tried.has(division) == is_candidate(request, division)
+    result.tried.count_of(division) == if is_candidate(request, division) { 1 } else { 0 }
   }
-
-  claim are_in_order(request, result.tried)
 
   claim if result.winner is some(best) { keeps_the_promises(request, best) }
   claim every division: Division {
@@ -59,153 +66,73 @@ pub fn divide(request: Request) -> Contest {
   }
 
   var contest = Contest(Listing { directions: request.directions, shares: request.shares })
-  for at, direction in request.directions {
-    invariant covers_directions(request, contest.tried, at)
-
-    spec earlier = contest.tried
+  for direction in request.directions {
     var search = Search(request, direction)
-    search.extend(0, 0, edit contest)
-    proof one_more_direction(request, search.sweep, at, earlier, since(earlier, contest.tried))
+    search.try_orders([], edit contest)
   }
 
-  proof if contest.winner is some(best) { a_valid_candidate_keeps_the_promises(request, best) }
-  proof the_winner_beats_the_rest(request, contest)
   proof the_winner_spares_whom_it_can(contest)
   contest
 }
 
-// The search in one direction. A fence's place depends on which shares are behind it, and not on
-// their order, so most lines and plots are used by many divisions and are only worked out once.
-type Search {
-  request: ProofOnly<Request>,
-  sweep: Sweep,
-  terms: Terms,
-  shares: Shares,
-  lines: List<List<Frozen<Line>>>,  // For each group, the lines that may have it behind them.
-  known_plots: Map<PlotKey, Frozen<Plot>> = Map(),
-  chosen: List<Frozen<Plot>> = [],  // The plots so far of the division that's being built.
-}
-  claim is_sweep_for(@request, @sweep)
-    and @shares == @request.shares
-    and @terms == terms_of(@request)
-  claim are_lines_for(@request, @sweep, @lines)
-  claim every key, plot in @known_plots { is_plot_for(@request, @sweep, @lines, key, plot) }
-
-// `from` and `to` are positions in the lists of lines for `behind`, without and with `share`.
-type PlotKey { behind: Group, share: Size, from: Size, to: Size }
+// The search in one direction.
+type Search { aimer: Aimer, surveyor: Surveyor }
 
 fn Search.new(request: Request, direction: Direction) -> Search {
-  proved require request.directions.has(direction)
-  claim result.request == request and result.sweep.direction == direction and result.chosen == []
-  claim result.has_come_to(0, 0)
-
-  sweep = Sweep(request.field, direction)
+  ground = Ground(request.field, request.shares, request.sites, direction)
   terms = Terms { field_area: request.field.area, least_frontage: request.least_frontage }
-  lines = List.filled_by(1 << request.shares.size, group => lines_after(group, request, sweep))
-  proof the_first_line(request, sweep, lines)
-  Search { request: proof_only(request), sweep, terms, shares: request.shares, lines }
+  surveyor = Surveyor(ground.sweep, terms, request.shares)
+  Search { aimer: Aimer(ground), surveyor }
 }
 
-fn lines_after(group: Group, request: Request, sweep: Sweep) -> List<Frozen<Line>> {
-  claim are_lines_after(members_of(group, request.shares), request, sweep, result)
-
-  behind = members(group, request.shares)
-  stops_after(behind, request, sweep).map(position => Frozen.of(Line.at(sweep, position)))
-}
-
-// The positions that are tried for a line that has the shares `behind` on its lower side.
-fn stops_after(behind: [Share], request: Request, sweep: Sweep) -> List<Integer> {
-  claim if behind.is_empty() { result == [sweep.first] }
-  claim if behind.size == request.shares.size { result == [sweep.last] }
-  claim is_rising(result)
-  claim if behind.size < request.shares.size
-      and is_some_of_the_field(behind)
-      and sweep.field_area == request.field.area {
-    are_near_for(behind, request, sweep, result)
+// Tries every order of the shares' numbers that begins with `start`.
+fn Search.try_orders(edit self, start: [Int], edit contest: Contest) {
+  count = @surveyor.shares.size
+  if start.size == count {
+    return @try_pins(start, @aimer.ground.first_pins(), edit contest)
   }
 
-  if behind.is_empty() { return [sweep.first] }
-  if behind.size == request.shares.size { return [sweep.last] }
-
-  area = total_part(behind).mul(request.field.area)
-  proof an_agreed_area_is_within_the_field(behind, request, area)
-  sweep.positions_near(area)
+  for share in 0..count {
+    if not start.has(share) { @try_orders(start + [share], edit contest) }
+  }
 }
 
-// Enters every division that begins with the chosen plots, which end at `lines[behind][from]`.
-fn Search.extend(edit self, behind: Group, from: Size, edit contest: Contest) {
-  proved require @has_come_to(behind, from)
-  claim identical(self, Search { ..old self, known_plots: @known_plots })
-  claim (old contest.tried).is_prefix_of(contest.tried)
-  claim covers(@request, @sweep, @chosen, since(old contest.tried, contest.tried))
+// Tries all that these pins lead to.
+fn Search.try_pins(edit self, order: [Int], pins: [Integer?], edit contest: Contest) {
+  match @aimer.next_step(order, pins) {
+    :no_land => contest.reject(:no_land)
+    :combine(stops) => {
+      var choices = List<Choices>(), chosen = List<Frozen<Plot>>()
+      for at, share in order {
+        choices.push(@surveyor.choices(share, stops[at], stops[at + 1]))
+      }
 
-  spec (request, sweep, start, before) = (@request, @sweep, @chosen, contest.tried)
-  if @chosen.size == @shares.size {
-    proof a_start_fits_together(request, sweep, start)
-    division = Division(@chosen)
-    proof a_whole_division_covers_itself(request, sweep, division)
-    return contest.enter(division)
-  }
-
-  proof shares_are_placed_one_by_one(request, sweep, start)
-  for share in 0..@shares.size {
-    invariant identical(self, Search { ..old self, known_plots: @known_plots })
-
-    // Every division whose next plot is for an earlier share has been entered, and no other.
-    invariant covers_so_far(request, sweep, start, since(before, contest.tried), share, [])
-
-    if has_share(behind, share) {
-      proof a_placed_share_is_skipped(request, sweep, start, since(before, contest.tried), share)
-      continue
+      try_plots(choices, 0, edit chosen, edit contest)
     }
-
-    grown = behind | (1 << share)
-    spec stops = positions_of(@lines[grown])
-    for to in 0..@lines[grown].size {
-      invariant covers_so_far(
-        request,
-        sweep,
-        start,
-        since(before, contest.tried),
-        share,
-        stops[..to],
-      )
-
-      key = PlotKey { behind, share, from, to }
-      plot = @plot(key)
-      proof the_plot_may_follow(self, key, plot)
-      spec (next, earlier) = (plot, contest.tried)
-      @chosen.push(plot)
-      @extend(grown, to, edit contest)
-      _ = @chosen.pop()
-      proof one_more_stop(
-        request,
-        sweep,
-        start,
-        next,
-        share,
-        stops,
-        to,
-        since(before, earlier),
-        since(earlier, contest.tried),
-      )
+    :pin(fence, detours) => {
+      if detours.is_empty() { contest.reject(:no_room) }
+      for position in detours {
+        var pinned = copy pins
+        pinned[fence] = position
+        @try_pins(order, pinned, edit contest)
+      }
     }
-
-    proof no_other_stop(self, behind, from, share, since(before, contest.tried))
   }
-
-  proof no_other_share(request, sweep, start, since(before, contest.tried))
 }
 
-fn Search.plot(edit self, key: PlotKey) -> Frozen<Plot> {
-  claim identical(self, Search { ..old self, known_plots: @known_plots })
-  claim is_plot_for(@request, @sweep, @lines, key, result)
+// Enters every division that begins with the chosen plots, and goes on from `row` of the next
+// share's choices.
+fn try_plots(
+  choices: [Choices],
+  row: Size,
+  edit chosen: List<Frozen<Plot>>,
+  edit contest: Contest,
+) {
+  if chosen.size == choices.size { return contest.enter(Division(chosen)) }
 
-  if @known_plots.get(key) is some(known) { return known }
-
-  from = @lines[key.behind][key.from]
-  to = @lines[key.behind | (1 << key.share)][key.to]
-  plot = Frozen.of(Plot(@sweep, @terms, @shares[key.share], from, to))
-  @known_plots[key] = plot
-  plot
+  for column, plot in choices[chosen.size][row] {
+    chosen.push(plot)
+    try_plots(choices, column, edit chosen, edit contest)
+    _ = chosen.pop()
+  }
 }

@@ -1,6 +1,8 @@
 import random
+import ./field { Point }
 import ./fixtures { direction_of, field_of, random_corners, small, triangle, u_shape, whole }
 import ./model { Land, Outcome, tolerance }
+import ./sites { Site }
 
 // The growers are named 0, 1, 2 and so on, and share the field in proportion to `weights`.
 fn request_of(
@@ -66,6 +68,35 @@ test "a fence moves a step from its exact place to give a share its frontage, bu
 test "all 720 orders of six shares are tried, with three places for each exact fence" {
   contest = divide(request_of(field_of([(0, 0), (60, 0), (60, 1), (0, 1)], [0]), [(0, 1)], [1; 6]))
   expect contest.valid_count == 720 * 3.pow(5)
+}
+
+// Three growers share a strip 120 wide, and each site is a wall from one x to another.
+fn strip_with(walls: [(Int, Int, Text?)]) -> Request {
+  all = walls.map(((west, east, keeper)) => Site {
+    name: "wall",
+    points: [Point.of(west, 1), Point.of(east, 1)],
+    keeper,
+  })
+
+  field = field_of([(0, 0), (120, 0), (120, 2), (0, 2)], [0])
+  Request { ..request_of(field, [(0, 1)], [1, 1, 1]), sites: Sites { all } }
+}
+
+test "a barred fence is tried on both sides of the site, and the others are aimed again" {
+  request = strip_with([(33, 51, none)])
+  expect layout(request) == "0..52 1..86 2..120"
+  expect divide(request).valid_count == 6 * 2 * 3
+}
+
+test "a tie goes by the first plot that differs, and not by the order of the shares alone" {
+  // The order 0, 1, 2 is tried first and is just as fair, but with its fences at 44 and 84.
+  expect layout(strip_with([(37, 43, none), (77, 83, "1")])) == "0..36 2..76 1..120"
+}
+
+test "an order that leaves no room, or no land, is counted once" {
+  contest = divide(strip_with([(10, 12, "0"), (119, 120, "1")]))
+  expect contest.valid_count == 9 + 2
+  expect (contest.rejected_count(:no_land), contest.rejected_count(:no_room)) == (1, 3)
 }
 
 const normals: List<(Int, Int)> = [(1, 0), (0, 1), (1, 1), (1, -1), (2, 1), (1, -3), (3, 2)]

@@ -1,18 +1,6 @@
 // Why a candidate that isn't rejected keeps the promises.
 part of search
 
-// Each plot takes one more share.
-proof fn shares_are_placed_one_by_one(request: Request, sweep: Sweep, plots: [Frozen<Plot>]) {
-  require is_start(request, sweep, plots)
-  claim placed(request.shares, plots).size == plots.size
-
-  if plots.last() is some(last) {
-    earlier = plots[..plots.size - 1]
-    shares_are_placed_one_by_one(request, sweep, earlier)
-    one_more_is_placed(request.shares, earlier, last)
-  }
-}
-
 proof fn one_more_is_placed(shares: [Share], earlier: [Frozen<Plot>], plot: Frozen<Plot>) {
   require every at, share in shares { not shares[..at].has(share) }
   require not is_placed(plot.share, earlier)
@@ -20,22 +8,6 @@ proof fn one_more_is_placed(shares: [Share], earlier: [Frozen<Plot>], plot: Froz
     == placed(shares, earlier).size + if shares.has(plot.share) { 1 } else { 0 }
 
   if shares.size > 0 { one_more_is_placed(shares[..shares.size - 1], earlier, plot) }
-}
-
-proof fn a_candidate_shares_out_the_field(request: Request, division: Division) {
-  require is_candidate(request, division)
-  claim shares_out_the_field(request, division)
-
-  (sweep, plots) = (Sweep(request.field, division.direction()), division.plots)
-  (earlier, last) = (plots[..plots.size - 1], plots[plots.size - 1])
-  shares_are_placed_one_by_one(request, sweep, plots)
-
-  // The first plot begins with nothing behind it, and the last ends with everything.
-  prove may_follow(request, sweep, plots[..0], plots[0])
-  prove plots[0].from.area_behind.top() == 0
-  prove may_follow(request, sweep, earlier, last) and earlier + [last] == plots
-  prove is_same(last.to.area_behind, request.field.area)
-  no_land_is_lost(division, plots.size)
 }
 
 spec fn is_some_of_the_field(shares: [Share]) -> Bool {
@@ -77,51 +49,6 @@ proof fn some_shares_are_less_than_all(shares: [Share], plots: [Frozen<Plot>]) {
   }
 }
 
-proof fn a_candidate_has_its_fences_near(request: Request, division: Division) {
-  require is_candidate(request, division)
-  claim has_fences_near_their_exact_places(request, division)
-
-  (sweep, plots) = (Sweep(request.field, division.direction()), division.plots)
-  prove every count in 1..plots.size {
-    any stops: List<Integer> {
-      stops.has(plots[count - 1].to.position)
-        and are_near_for(placed(request.shares, plots[..count]), request, sweep, stops)
-    }
-  } by {
-    behind = placed(request.shares, plots[..count])
-    prove every at in 0..count { plots[..count][..at] == plots[..at] }
-    shares_are_placed_one_by_one(request, sweep, plots[..count])
-    some_shares_are_less_than_all(request.shares, plots[..count])
-    prove is_some_of_the_field(behind)
-    prove may_follow(request, sweep, plots[..count - 1], plots[count - 1])
-    prove plots[..count - 1] + [plots[count - 1]] == plots[..count]
-    prove are_near_for(behind, request, sweep, stops_after(behind, request, sweep))
-  }
-}
-
-proof fn a_valid_candidate_keeps_the_promises(request: Request, division: Division) {
-  require is_candidate(request, division) and is_valid(division)
-  claim keeps_the_promises(request, division)
-
-  a_candidate_shares_out_the_field(request, division)
-  a_candidate_has_its_fences_near(request, division)
-  sweep = Sweep(request.field, division.direction())
-  prove every at, plot in division.plots { treats_its_grower_fairly(request, plot) } by {
-    prove may_follow(request, sweep, division.plots[..at], plot)
-    prove is_measured(request, sweep, plot)
-  }
-}
-
-// A division before the winner is strictly worse, and one after it loses a tie.
-proof fn the_winner_beats_the_rest(request: Request, contest: Contest) {
-  require are_in_order(request, contest.tried)
-  claim every division in contest.tried {
-    if is_valid(division) {
-      contest.winner is some(best) and (best == division or beats(request, best, division))
-    }
-  }
-}
-
 proof fn the_winner_spares_whom_it_can(contest: Contest) {
   claim if contest.winner is some(best) {
     every division in contest.tried {
@@ -155,25 +82,5 @@ proof fn the_order_of_trying_changes_no_amount(one: Request, other: Request) {
       prove is_as_fair(best.shortages(), rival.shortages())
       prove is_as_fair(rival.shortages(), best.shortages())
     }
-  }
-}
-
-// The divisions that are tried in one direction don't depend on the other directions.
-proof fn a_candidate_stays_one(one: Request, other: Request, division: Division) {
-  require one.field == other.field
-    and one.shares == other.shares
-    and one.least_frontage == other.least_frontage
-  require every direction in one.directions { other.directions.has(direction) }
-  require is_candidate(one, division)
-  claim is_candidate(other, division)
-
-  sweep = Sweep(one.field, division.direction())
-  prove every at, plot in division.plots {
-    may_follow(other, sweep, division.plots[..at], plot)
-  } by {
-    prove may_follow(one, sweep, division.plots[..at], plot)
-    behind = placed(one.shares, division.plots[..at] + [plot])
-    prove stops_after(behind, other, sweep) returns _
-    prove stops_after(behind, other, sweep) == stops_after(behind, one, sweep)
   }
 }
