@@ -7,6 +7,7 @@ import ./field { Field, Flaw, Point }
 import ./fraction { Fraction }
 import ./group { max_shares, total_part }
 import ./search { Request, Shares }
+import ./sites { Site, Sites }
 
 pub data Mistake { line: Size? = none, message: Text }
 
@@ -19,6 +20,10 @@ pub Mistake is Shown {
 // A road may be listed before its corners, so it's only looked up at the end.
 type Road { from: Text, to: Text, line: Size }
 
+// So may a site, and a keep may come before both its site and its grower.
+type SiteLine { points: List<Point>, line: Size }
+type Keep { grower: Text, line: Size }
+
 type Draft {
   line: Size = 0,
   corners: List<Point> = [],
@@ -27,6 +32,9 @@ type Draft {
   directions: List<Direction> = [],
   shares: List<Share> = [],
   least_frontage: Fraction? = none,
+  sites: Map<Text, SiteLine> = Map(),
+  keeps: Map<Text, Keep> = Map(),  // By the site's name.
+  clearance: Fraction? = none,
 }
 
 pub fn parse(text: Str) -> Request {
@@ -60,7 +68,15 @@ fn Draft.read(edit self, words: [Str]) {
     ["share", ..] => fail @mistake("expected `share FRACTION GROWER`")
     ["frontage", length] => @set_frontage(@number(length))
     ["frontage", ..] => fail @mistake("expected `frontage LENGTH`")
-    [word, ..] => fail @mistake("expected corner, road, direction, share or frontage, not `{word}`")
+    ["site", name, _, _, ..] if words.size % 2 == 0 => @add_site(name, words[2..])
+    ["site", ..] => fail @mistake("expected `site NAME X Y [X Y ...]`")
+    ["keep", site, _, ..] => @add_keep(site, words[2..].join(" "))
+    ["keep", ..] => fail @mistake("expected `keep SITE GROWER`")
+    ["clearance", length] => @set_clearance(@number(length))
+    ["clearance", ..] => fail @mistake("expected `clearance LENGTH`")
+    [word, ..] => fail @mistake(
+      "expected corner, road, direction, share, frontage, site, keep or clearance, not `{word}`"
+    )
   }
 }
 
@@ -112,6 +128,26 @@ fn Draft.set_frontage(edit self, take length: Fraction) {
   @least_frontage = length
 }
 
+fn Draft.add_site(edit self, name: Str, coordinates: [Str]) {
+  points = coordinates.chunks(2).map(pair => @point(pair[0], pair[1]))
+  if name.chars.any(char => char.is_unsafe_to_print()) {
+    fail @mistake("a site's name can't have control characters")
+  }
+
+  if @sites.has(name) { fail @mistake("there's already a site named {name}") }
+  @sites[name] = SiteLine { points, line: @line }
+}
+
+fn Draft.add_keep(edit self, site: Str, take grower: Text) {
+  if @keeps.has(site) { fail @mistake("{site} already has a keeper") }
+  @keeps[site] = Keep { grower, line: @line }
+}
+
+fn Draft.set_clearance(edit self, take length: Fraction) {
+  if @clearance is not none { fail @mistake("the clearance has already been given") }
+  @clearance = length
+}
+
 fn Draft.finish(self) -> Request {
   roads = @roads.map(road => @edge_of(road))
   field = Field(@corners, Set.of(roads)) catch flaw { fail Mistake { message: @describe(flaw) } }
@@ -122,12 +158,41 @@ fn Draft.finish(self) -> Request {
   shares = Shares.of(@shares)
     else fail Mistake { message: "the shares add up to {total_part(@shares)}, not 1" }
 
+  sites = @sites_in(field)
   Request {
     field,
     directions: @directions,
     shares,
     least_frontage: @least_frontage else Fraction.of(0),
+    sites,
   }
+}
+
+fn Draft.sites_in(self, field: Field) -> Sites {
+  for name, keep in @keeps {
+    if not @sites.has(name) {
+      fail Mistake { line: keep.line, message: "there's no site named {name}" }
+    }
+  }
+
+  var all = List<Site>()
+  for name, site in @sites {
+    if site.points.first_where(point => not field.contains(point)) is some(point) {
+      fail Mistake { line: site.line, message: "({point.x}, {point.y}) is outside the field" }
+    }
+
+    all.push(Site { name, points: site.points, keeper: @keeper_of(name) })
+  }
+
+  Sites { all, clearance: @clearance else Fraction.of(0) }
+}
+
+// The keeper's name, as their share spells it.
+fn Draft.keeper_of(self, site: Str) -> Text? {
+  keep = try @keeps.get(site)
+  share = @shares.first_where(share => grower_key(share.grower) == grower_key(keep.grower))
+    else fail Mistake { line: keep.line, message: "there's no grower named {keep.grower}" }
+  share.grower
 }
 
 fn Draft.edge_of(self, road: Road) -> Int {

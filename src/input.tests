@@ -48,7 +48,10 @@ test "the frontage is optional" { expect "{parse(complete).least_frontage}" == "
 
 test "a mistake on a line is reported with its number" {
   for (line, message) in [
-    ("fence 1 2", "expected corner, road, direction, share or frontage, not `fence`"),
+    (
+      "fence 1 2",
+      "expected corner, road, direction, share, frontage, site, keep or clearance, not `fence`",
+    ),
     ("corner 1 2", "expected `corner NAME X Y`"),
     ("corner D 1.5 2", "`1.5` isn't a whole number"),
     ("corner A -1 2", "there's already a corner named A"),
@@ -70,6 +73,42 @@ test "a mistake on a line is reported with its number" {
   }
 
   expect mistake_in("frontage 1\nfrontage 2") == "line 2: the frontage has already been given"
+}
+
+test "sites, keeps and the clearance may come anywhere, and the sites stay in order" {
+  sites = parse(
+    "keep barn ANN\u{a0}\nsite well 0 0\nclearance 5/2\n{complete}site barn 1 1 2 2 3 0\nsite Well 0 0"
+  ).sites
+
+  expect sites.all.map(site => "{site.name} {site.points.size} {site.keeper else "-"}")
+    == ["well 1 -", "barn 3 Ann", "Well 1 -"]
+  expect sites.all[1].points == [Point.of(1, 1), Point.of(2, 2), Point.of(3, 0)]
+  expect "{sites.clearance} {parse(complete).sites.clearance}" == "5/2 0"
+}
+
+test "a mistake about a site is reported with its line" {
+  for (line, message) in [
+    ("site", "expected `site NAME X Y [X Y ...]`"),
+    ("site barn", "expected `site NAME X Y [X Y ...]`"),
+    ("site 1 1", "expected `site NAME X Y [X Y ...]`"),
+    ("site barn 1 1 2", "expected `site NAME X Y [X Y ...]`"),
+    ("site old barn 1 1", "expected `site NAME X Y [X Y ...]`"),
+    ("site barn 1 1 2 0.5", "`0.5` isn't a whole number"),
+    ("site b\u{1b}arn 1 1", "a site's name can't have control characters"),
+    ("site barn 1 1 3 2", "(3, 2) is outside the field"),
+    ("site well 2 1", "there's already a site named well"),
+    ("keep well", "expected `keep SITE GROWER`"),
+    ("keep Well Ann", "there's no site named Well"),
+    ("keep gate Bo", "there's no grower named Bo"),
+    ("keep well Ann", "well already has a keeper"),
+    ("clearance", "expected `clearance LENGTH`"),
+    ("clearance 1 2", "expected `clearance LENGTH`"),
+    ("clearance -1", "`-1` isn't a number such as 12, 1/3 or 0.25"),
+    ("clearance 0", "the clearance has already been given"),
+  ] {
+    expect mistake_in("site well 1 1\nkeep well Ann\nclearance 0\n{line}\n{complete}site gate 0 1")
+      == "line 4: {message}"
+  }
 }
 
 test "a no-break space doesn't make a name, or make one different" {
@@ -134,5 +173,14 @@ test "a flaw in the boundary is described by its corners' names" {
 }
 
 test "no text makes the reader panic" (text: Text) {
-  _ = mistake_in(each("", complete, "{complete}corner ", "{complete}share ") + text)
+  _ = mistake_in(
+    each(
+      "",
+      complete,
+      "{complete}corner ",
+      "{complete}share ",
+      "{complete}site ",
+      "{complete}site well 1 1\nkeep well ",
+    ) + text
+  )
 }

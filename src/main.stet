@@ -8,11 +8,14 @@ import ./search
 // Divides a field into shares with parallel fences. FILE, or standard input if there's none, has
 // these lines:
 //
-//   corner NAME X Y        each corner, in order round the field
-//   road CORNER CORNER     each edge that faces a road
-//   direction X Y          each way that the fences may run, such as 0 1 for north
-//   share FRACTION GROWER  up to six shares, such as 1/3, that add up to 1
-//   frontage LENGTH        the road that each share needs (optional)
+//   corner NAME X Y          each corner, in order round the field
+//   road CORNER CORNER       each edge that faces a road
+//   direction X Y            each way that the fences may run, such as 0 1 for north
+//   share FRACTION GROWER    up to six shares, such as 1/3, that add up to 1
+//   frontage LENGTH          the road that each share needs (optional)
+//   site NAME X Y [X Y ...]  each well or building that the fences have to go round
+//   keep SITE GROWER         who must get a site (optional)
+//   clearance LENGTH         the least distance from a site to a fence (optional)
 data Options { file: cli.FileOrDash? }
 
 Options is cli.Cli { file as "FILE" }

@@ -98,7 +98,15 @@ test "input that can't be used exits with 2" with scenarios {
     expect run_command("binary") == refusal("the input isn't UTF-8 text")
     expect run_command("missing") == refusal("missing: no such file or folder")
     expect run_command("meadow.txt meadow.txt").exit_code == 2
-    expect run_command("--help").stdout.contains("corner NAME X Y")
+    help = run_command("--help").stdout
+    for line in [
+      "corner NAME X Y",
+      "site NAME X Y [X Y ...]",
+      "keep SITE GROWER",
+      "clearance LENGTH",
+    ] {
+      expect help.contains(line)
+    }
   })
 }
 

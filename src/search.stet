@@ -45,6 +45,9 @@ pub data Request {
   least_frontage: Fraction,
   sites: Sites = Sites {},
 }
+  where every site in sites.all {
+    site.keeper is none or shares.any(share => site.keeper == share.grower)
+  }
 
 pub fn divide(request: Request) -> Contest {
   // It tries every candidate and nothing else, once each.
