@@ -52,7 +52,7 @@ fn main() -> u8 {
 
   contest = search.divide(request)
   (code, outcome) = match contest.winner {
-    some(best) => (u8(0), report.describe(best, request.field.area))
+    some(best) => (u8(0), report.describe(best, request.field.area, request.sites.all))
     none => (no_division, "No valid division was found.\n")
   }
 

@@ -1,6 +1,7 @@
 // These tests run the real main on a simulated machine.
 import server/scenarios { CommandResult, run_command, start_command, write_file }
 import ./printout { check_printed_division, printed_count }
+import ./site_cases { site_cases }
 import ./surveys { Job, paddock }
 import ./tie_cases { tie_cases }
 
@@ -50,6 +51,26 @@ test "a tie is settled by the next worst shortage" with scenarios {
     for case in tie_cases {
       expect run_command("", input: case.input) == CommandResult { stdout: case.output }
     }
+  })
+}
+
+test "fences go round the sites, and it says who gets each" with scenarios {
+  with_tool(() => {
+    for case in site_cases {
+      expect run_command("", input: case.input)
+        == CommandResult { exit_code: case.exit_code, stdout: case.output }
+    }
+  })
+}
+
+test "a site on the boundary goes to the plot that it borders, however wide the clearance"
+    with scenarios {
+  sites = "{triangle}direction 0 1\nsite east 6 0\nsite west 0 0 0 3\n"
+  with_tool(() => {
+    expect run_command("", input: "{sites}share 1/2 Ann\nshare 1/2 Bo\nclearance 3").stdout
+      .contains("\n\nSite east goes to Bo\nSite west goes to Ann\n\nWorst shortage: 2.25\n")
+    expect run_command("", input: "{sites}share 1 Ann\nclearance 100").stdout
+      .contains(" 6\n\nSite east goes to Ann\nSite west goes to Ann\n\nWorst shortage: 0\n")
   })
 }
 
@@ -107,6 +128,28 @@ test "input that can't be used exits with 2" with scenarios {
     ] {
       expect help.contains(line)
     }
+  })
+}
+
+test "so does a site outside the field, or a keeper who has no share" with scenarios {
+  field = """
+    corner A 0 0
+    corner B 80 0
+    corner C 80 60
+    corner D 20 60
+    corner E 20 40
+    corner F 0 40
+    road A B
+    direction 0 1
+    share 1/2 Ann
+    share 1/2 Bo
+    """
+
+  with_tool(() => {
+    expect run_command("", input: "{field}\nsite barn 15 35 25 35 25 45 15 45\n")
+      == refusal("line 11: (15, 45) is outside the field")
+    expect run_command("", input: "{field}\nkeep well Cy\nsite well 30 10\n")
+      == refusal("line 11: there's no grower named Cy")
   })
 }
 

@@ -6,8 +6,9 @@ import ./direction { Direction, Spot }
 import ./division { Division, Plot, Rejection }
 import ./fraction { Fraction }
 import ./length { Length }
+import ./sites { Site }
 
-pub fn describe(division: Division, field_area: Fraction) -> Text {
+pub fn describe(division: Division, field_area: Fraction, sites: [Site]) -> Text {
   var rows: List<List<Text>> = [
     ["Grower", "Share", "Agreed area", "Area", "Surplus or shortage", "Road frontage"],
   ]
@@ -28,6 +29,11 @@ pub fn describe(division: Division, field_area: Fraction) -> Text {
     text.add("Fence {at}, {fence(division.plots[at - 1], division.plots[at])}\n\n")
   }
 
+  for site in sites {
+    text.add("Site {site.name} goes to {division.plots[site.plot_in(division)].share.grower}\n")
+  }
+
+  if not sites.is_empty() { text.add("\n") }
   text + "Worst shortage: {number(division.worst_shortage())}\n"
 }
 

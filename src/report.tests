@@ -43,7 +43,7 @@ test "each kind of direction has its formula and its sides" {
 
 test "a division with a slanting fence" {
   field = field_of(triangle, [0, 1])
-  expect describe(division_of(field, direction_of(1, 1), [-3, 1, 6]), field.area) == """
+  expect describe(division_of(field, direction_of(1, 1), [-3, 1, 6]), field.area, []) == """
     Field area: 9
 
     Grower  Share  Agreed area  Area         Surplus or shortage  Road frontage

@@ -1,7 +1,7 @@
 // Wells and buildings, and the positions that they bar to a fence.
 import big { Integer }
 import ./direction { Direction }
-import ./division { Share }
+import ./division { Division, Share }
 import ./field { Point }
 import ./fraction { Fraction, divide_down }
 import ./length { square_root }
@@ -11,6 +11,13 @@ pub data Site { name: Text, points: List<Point>, keeper: Text? = none } where po
 
 // The sites, and the least distance from any of their points to a fence's line.
 pub data Sites { all: List<Site> = [], clearance: Fraction = Fraction.of(0) }
+
+// The number of the plot that has the site, in a division whose fences all keep clear of it.
+pub fn Site.plot_in(self, division: Division) -> Size {
+  last = division.plots.size - 1
+  position = division.plots[0].from.direction.normal.dot(@points[0])
+  division.plots[..last].find_where(plot => position.compare(plot.to.position) < 0) else last
+}
 
 // The positions strictly between these two are too near to a site, or run through it.
 type Band { before: Integer, after: Integer, keeper: Text? }
