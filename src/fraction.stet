@@ -131,6 +131,7 @@ pub fn Fraction.sign(self) -> Int { @numerator.sign() }
 pub fn Fraction.is_below(self, other: Fraction) -> Bool {
   claim result == not at_most(other, self)
 
+  if @sign() != other.sign() { return @sign() < other.sign() }
   if @denominator == other.denominator { return @numerator.compare(other.numerator) < 0 }
   @numerator.mul(other.denominator).compare(other.numerator.mul(@denominator)) < 0
 }

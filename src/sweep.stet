@@ -14,7 +14,9 @@ type Span {
   high: Point,
   is_forward: Bool,  // The boundary runs from `low` to `high`, so the land is above, or behind.
   road_squared: Integer?,  // The square of its length before it was turned, if it faces a road.
+  trapezoid: Integer,  // What it adds to twice the area behind a fence that has passed all of it.
 }
+  claim @trapezoid.value() == @doubled_trapezoid()
 
 fn Span.new(edge: Edge, direction: Direction) -> Span {
   claim result.follows(edge, direction)
@@ -25,7 +27,7 @@ fn Span.new(edge: Edge, direction: Direction) -> Span {
   is_forward = step.x.sign() > 0 or (step.x.is_zero() and step.y.sign() > 0)
   (low, high) = if is_forward { (from, to) } else { (to, from) }
   road_squared = if edge.is_road { some(edge.step().dot(edge.step())) } else { none }
-  Span { low, high, is_forward, road_squared }
+  Span { low, high, is_forward, road_squared, trapezoid: from.y.add(to.y).mul(step.x).neg() }
 }
 
 fn Span.width(self) -> Integer { @high.x.sub(@low.x) }
@@ -36,14 +38,9 @@ fn Span.height_at(self, position: Integer) -> Fraction {
   Fraction.whole(weighted).over(@width())
 }
 
-// Twice the area between the x axis and the part of the span that's behind `position`.
+// Twice the area between the x axis and the part of the span that's behind `position`, which is
+// partway along it.
 fn Span.doubled_area_behind(self, position: Integer) -> Fraction {
-  claim if position.value() >= @high.x.value() {
-    result.bottom() == 1
-      and @doubled_trapezoid() == if @is_forward { -result.top() } else { result.top() }
-  }
-
-  if position.compare(@high.x) >= 0 { return Fraction.whole(@low.y.add(@high.y).mul(@width())) }
   @height_at(position).add(Fraction.whole(@low.y)).times(position.sub(@low.x))
 }
 
@@ -103,16 +100,14 @@ pub fn Sweep.area_behind(self, position: Integer) -> Fraction {
   claim if position == @last { is_same(result, @field_area) }
 
   // The whole terms are kept apart, so that they aren't each multiplied by a long denominator.
-  var passed = Fraction.of(0), crossed = Fraction.of(0)
+  var passed = Integer.from_int(0), crossed = Fraction.of(0)
   for at, span in @spans {
     invariant if position == @first or position == @last {
       crossed.top() == 0 and crossed.bottom() == 1
     }
 
-    invariant if position == @first { passed.top() == 0 }
-    invariant if position == @last {
-      passed.top() == doubled_area(@spans[..at]) and passed.bottom() == 1
-    }
+    invariant if position == @first { passed.value() == 0 }
+    invariant if position == @last { passed.value() == doubled_area(@spans[..at]) }
 
     // These two steps save the prover a long search.
     prove doubled_area(@spans[..at + 1]) == doubled_area(@spans[..at]) + span.doubled_trapezoid()
@@ -121,12 +116,15 @@ pub fn Sweep.area_behind(self, position: Integer) -> Fraction {
     }
 
     if position.compare(span.low.x) <= 0 { continue }
-    under = span.doubled_area_behind(position)
-    edit sum = if position.compare(span.high.x) >= 0 { passed } else { crossed }
-    sum = if span.is_forward { sum.sub(under) } else { sum.add(under) }
+    if position.compare(span.high.x) >= 0 {
+      passed = passed.add(span.trapezoid)
+    } else {
+      under = span.doubled_area_behind(position)
+      crossed = if span.is_forward { crossed.sub(under) } else { crossed.add(under) }
+    }
   }
 
-  passed.add(crossed).over(@direction.area_scale().mul_int(2))
+  Fraction.whole(passed).add(crossed).over(@direction.area_scale().mul_int(2))
 }
 
 // The fence has exactly `area` behind it after the first of these neighbouring positions, and no

@@ -68,3 +68,24 @@ divide ties 0
 [ "$(grep -c " shortage 3${zeros}1\.5 " out)" -eq 3 ]
 [ "$(grep -c " surplus 3${zeros}1\.5 " out)" -eq 3 ]
 grep -q '^  103,680 valid$' out
+
+# Ten buildings and ten directions on fifty corners. The buildings bar about half of the positions,
+# which gives the most fences to aim again.
+awk 'BEGIN {
+  n = 50
+  for (i = 0; i < n; i++) {
+    angle = 6.283185307179586 * i / n
+    reach = 1e6 - 1000 * (i * i % 37)
+    printf "corner c%d %d %d\nroad c%d c%d\n", i, reach * cos(angle), reach * sin(angle), i, (i + 1) % n
+  }
+  for (i = 0; i < 10; i++) {
+    x = int(72000 * (i + 1) * cos(2.4 * i))
+    y = int(72000 * (i + 1) * sin(2.4 * i))
+    printf "site s%d %d %d %d %d %d %d\n", i, x, y, x + 70000, y, x, y + 70000
+    printf "direction %d 3\n", 2 * i - 9
+  }
+  print "frontage 100000\nclearance 1000"
+}' > farmyard
+shares >> farmyard
+divide farmyard 0
+[ "$(grep -c '^Site s[0-9] goes to G[1-6]$' out)" -eq 10 ]
