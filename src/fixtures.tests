@@ -5,6 +5,7 @@ import ./direction { Direction }
 import ./division { Division, Line, Plot, Share, Terms }
 import ./field { Field, Point }
 import ./fraction { Fraction }
+import ./model { Landmark }
 import ./sweep { Sweep }
 
 pub const triangle: List<(Int, Int)> = [(0, 0), (6, 0), (0, 3)]
@@ -43,6 +44,31 @@ pub fn random_corners(edit rng: random.Rng, size: Int) -> List<(Int, Int)> {
   (east, north) = (rng.below(20) - 15, rng.below(20) - 15)
   if rng.below(2) == 0 { corners.reverse() }
   corners.map(((x, y)) => (x + east, y + north))
+}
+
+// Up to `most` sites, of which about a third are kept. Some of their points are on the boundary.
+pub fn random_landmarks(
+  edit rng: random.Rng,
+  corners: [(Int, Int)],
+  share_count: Int,
+  most: Int,
+) -> List<Landmark> {
+  field = field_of(corners)
+  var landmarks = List<Landmark>()
+  for _ in 0..rng.below(most + 1) {
+    (one, other) = (corners[rng.below(corners.size)], corners[rng.below(corners.size)])
+    part = rng.below(101)
+    (x, y) = (one.0 + (other.0 - one.0) * part / 100, one.1 + (other.1 - one.1) * part / 100)
+    width = 2 + ((other.0 - one.0).abs() + (other.1 - one.1).abs()) / 5
+
+    var points: List<(Int, Int)> = [(x, y)]
+    for _ in 0..rng.below(5) { points.push((x + rng.below(width), y + rng.below(width))) }
+    points.retain(point => field.contains(Point.of(point.0, point.1)))
+    keeper = if rng.below(3) == 0 { some(rng.below(share_count)) } else { none }
+    if not points.is_empty() { landmarks.push(Landmark { points, keeper }) }
+  }
+
+  landmarks
 }
 
 pub fn direction_of(x: Int, y: Int) -> Direction {

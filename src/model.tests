@@ -159,33 +159,102 @@ pub data Outcome {
   no_land: Int = 0,
   in_pieces: Int = 0,
   no_access: Int = 0,
+  no_room: Int = 0,
+  most_pinned: Int = 0,       // The most fences that have been pinned at once.
   shortages: List<F64> = [],  // The winner's, from the worst down.
   winner: Layout? = none,
   is_tied: Bool = false,
   deciding_places: Set<Int> = Set(),  // The places in that list that have settled a comparison.
 }
 
-// Tries every order of `weights`, with each fence at most one step from its exact place.
-pub fn Outcome.try_all(edit self, tiling: Tiling, weights: [Int], frontage: Int) {
+// The keeper is a share's number.
+pub data Landmark { points: List<(Int, Int)>, keeper: Int? }
+
+pub data Yard { landmarks: List<Landmark> = [], clearance: F64 = 0.0 }
+
+// `behind` has the numbers of the shares on the fence's lower side.
+fn Yard.bars(self, normal: (Int, Int), position: Int, behind: [Int]) -> Bool {
+  @landmarks.any(landmark => {
+    gaps = landmark.points.map(
+      ((x, y)) => F64(position - normal.0 * x - normal.1 * y) / distance((0, 0), normal)
+    )
+
+    gaps.any(gap => gap == 0.0 or gap.abs() < @clearance - tolerance)
+      or (gaps.any(gap => gap < 0.0) and gaps.any(gap => gap > 0.0))
+      or (landmark.keeper is some(keeper) and behind.has(keeper) != (gaps[0] > 0.0))
+  })
+}
+
+// One direction and one order of the shares.
+type Trial { tiling: Tiling, yard: Yard, order: List<Int>, agreed: List<F64>, frontage: Int }
+
+// Each grower's area, if those between one pin and the next are all equally short.
+fn Trial.aimed_areas(self, pins: Map<Int, Int>) -> List<F64> {
+  var areas = List<F64>()
+  pinned = pins.keys().sorted()
+  for at in 1..pinned.size {
+    (from, to) = (pinned[at - 1], pinned[at])
+    land = @tiling.area_behind(pins[to]) - @tiling.area_behind(pins[from])
+    surplus = (land - @agreed[from..to].sum()) / F64(to - from)
+    areas.append(@agreed[from..to].map(area => area + surplus))
+  }
+
+  areas
+}
+
+// Every unbarred position, as far outside the field as any test's clearance could reach.
+fn Trial.unbarred(self, fence: Int) -> List<Int> {
+  List
+    .filled_by(@tiling.last - @tiling.first + 31, at => @tiling.first - 15 + at)
+    .filter(position => not @yard.bars(@tiling.normal, position, @order[..fence]))
+}
+
+// Tries every order of `weights`, with the fences where aiming and pinning put them.
+pub fn Outcome.try_all(edit self, tiling: Tiling, weights: [Int], frontage: Int, yard: Yard) {
   for order in orders(List.filled_by(weights.size, at => at)) {
     agreed = order.map(share => tiling.area() * F64(weights[share]) / F64(weights.sum()))
-    var layouts: List<List<Int>> = [[tiling.first]], behind = 0.0
-    for area in agreed[..agreed.size - 1] {
-      behind += area
-      var longer = List<List<Int>>()
-      for position in tiling.first..=tiling.last {
-        if tiling.area_behind(position - 1) > behind + tolerance { continue }
-        if tiling.area_behind(position + 1) < behind - tolerance { continue }
-        for layout in layouts { longer.push(layout + [position]) }
+    ends = Map.of_pairs([(0, tiling.first), (weights.size, tiling.last)])
+    @try_pins(Trial { tiling, yard, order, agreed, frontage }, ends)
+  }
+}
+
+// `pins` has the position of each pinned line, by its number.
+fn Outcome.try_pins(edit self, trial: Trial, pins: Map<Int, Int>) {
+  (tiling, areas) = (trial.tiling, trial.aimed_areas(pins))
+  @most_pinned = max(@most_pinned, pins.size - 2)
+  if areas.any(area => area < tolerance) {
+    @no_land += 1
+    return
+  }
+
+  var layouts: List<List<Int>> = [[tiling.first]]
+  for fence in 1..=areas.size {
+    if pins.get(fence) is some(position) {
+      layouts = layouts.map(lines => lines + [position])
+      continue
+    }
+
+    (behind, open) = (areas[..fence].sum(), trial.unbarred(fence))
+    below = open.filter(position => tiling.area_behind(position + 1) < behind - tolerance)
+    above = open.filter(position => tiling.area_behind(position - 1) > behind + tolerance)
+    near = open[below.size..open.size - above.size]
+    if near.is_empty() {
+      if open.is_empty() { @no_room += 1 }
+      for position in above.first_items(1) + below.last_items(1) {
+        var more = copy pins
+        more[fence] = position
+        @try_pins(trial, more)
       }
 
-      layouts = longer
+      return
     }
 
-    for lines in layouts {
-      layout = Layout { normal: tiling.normal, order, lines: lines + [tiling.last] }
-      @try_one(tiling, layout, agreed, frontage)
-    }
+    layouts = layouts.flat_map(lines => near.map(position => lines + [position]))
+  }
+
+  for lines in layouts {
+    layout = Layout { normal: tiling.normal, order: trial.order, lines }
+    @try_one(tiling, layout, trial.agreed, trial.frontage)
   }
 }
 

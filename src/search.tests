@@ -1,7 +1,9 @@
 import random
 import ./field { Point }
-import ./fixtures { direction_of, field_of, random_corners, small, triangle, u_shape, whole }
-import ./model { Land, Outcome, tolerance }
+import ./fixtures {
+  direction_of, field_of, random_corners, random_landmarks, small, triangle, u_shape, whole,
+}
+import ./model { Land, Landmark, Outcome, Yard, tolerance }
 import ./sites { Site }
 
 // The growers are named 0, 1, 2 and so on, and share the field in proportion to `weights`.
@@ -106,10 +108,20 @@ fn is_close(exact: Fraction, approximate: F64) -> Bool {
     and (value - approximate).abs() < tolerance
 }
 
+fn Request.with_sites(self, landmarks: [Landmark], take clearance: Fraction) -> Request {
+  all = landmarks.map(landmark => Site {
+    name: "site",
+    points: landmark.points.map(((x, y)) => Point.of(x, y)),
+    keeper: landmark.keeper.map(share => "{share}"),
+  })
+
+  Request { ..self, sites: Sites { all, clearance } }
+}
+
 // Divides a random field, and checks the winner and the counts against the model's.
-fn compare_with_model(seed: u64, share_count: Int) -> Outcome {
+fn compare_with_model(seed: u64, share_count: Int, most_sites: Int = 0) -> Outcome {
   var rng = random.new(seed), roads = List<Int>(), weights = List<Int>(), chosen = normals
-  size = 4 + rng.below(9)
+  size = 4 + rng.below(9) + 3 * most_sites
   corners = random_corners(edit rng, size)
   for at in 0..corners.size {
     if rng.below(3) > 0 { roads.push(at) }
@@ -119,18 +131,22 @@ fn compare_with_model(seed: u64, share_count: Int) -> Outcome {
   rng.shuffle(edit chosen)
   chosen.truncate(1 + rng.below(2))
   frontage = rng.below(5)
+  (landmarks, half_steps) =
+    (random_landmarks(edit rng, corners, share_count, most_sites), rng.below(4))
+  yard = Yard { landmarks, clearance: F64(half_steps) / 2.0 }
 
   var expected = Outcome {}
   for normal in chosen {
-    expected.try_all(Land { corners, roads, normal }.tiling(), weights, frontage)
+    expected.try_all(Land { corners, roads, normal }.tiling(), weights, frontage, yard)
   }
 
-  contest =
-    divide(request_of(field_of(corners, roads), chosen.map(((a, b)) => (-b, a)), weights, frontage))
+  request = request_of(field_of(corners, roads), chosen.map(((a, b)) => (-b, a)), weights, frontage)
+  contest = divide(request.with_sites(landmarks, Fraction.of(half_steps, 2)))
   expect contest.valid_count == expected.valid
   expect contest.rejected_count(:no_land) == expected.no_land
   expect contest.rejected_count(:in_pieces) == expected.in_pieces
   expect contest.rejected_count(:no_access) == expected.no_access
+  expect contest.rejected_count(:no_room) == expected.no_room
   expect (contest.winner is none) == (expected.valid == 0)
 
   best = contest.winner else return expected
@@ -191,6 +207,26 @@ test "it agrees for five and six shares" {
   expect outcomes.any(outcome => outcome.valid > 0)
 }
 
+test "it agrees when there are sites" (seed: u64) {
+  set_time_limit(120s)
+  _ = compare_with_model(seed, 1 + Int(seed % 3), most_sites: 4)
+}
+
+test "and on fields whose sites pin several fences, or leave no room" {
+  set_time_limit(120s)
+  outcomes = List.filled_by(900, seed => compare_with_model(u64(seed), 2 + seed % 3, most_sites: 4))
+  expect outcomes.count(outcome => outcome.valid > 0 and outcome.most_pinned > 0) > 40
+  expect outcomes.count(outcome => outcome.most_pinned == 3) > 20
+  expect outcomes.count(outcome => outcome.no_room > 0) > 20
+  expect outcomes.count(outcome => outcome.is_tied and outcome.most_pinned > 0) > 10
+}
+
+test "and with sites among five and six shares" {
+  set_time_limit(120s)
+  outcomes = List.filled_by(8, seed => compare_with_model(u64(seed), 5 + seed % 2, most_sites: 4))
+  expect outcomes.any(outcome => outcome.valid > 0 and outcome.most_pinned > 1)
+}
+
 // A field of upright strips with a road along its south edge. Its steps move the same few amounts
 // of land, so ties are common.
 fn random_terraces(edit rng: random.Rng) -> Field {
@@ -233,6 +269,21 @@ fn check_other_orders(seed: u64, share_count: Int) -> Bool {
 
 test "the order of the shares and directions never changes the amounts" (seed: u64) {
   _ = check_other_orders(seed, 2 + Int(seed % 3))
+}
+
+test "nor does it when there are sites" (seed: u64) {
+  var rng = random.new(seed), steps: List<(Int, Int)> = [(0, 1), (1, 0), (1, 1)]
+  corners = random_corners(edit rng, 40)
+  field = field_of(corners, List.filled_by(corners.size, at => at))
+  weights = List.filled_by(2 + rng.below(3), _ => 1 + rng.below(3))
+  landmarks = random_landmarks(edit rng, corners, weights.size, 4)
+  request = request_of(field, steps, weights).with_sites(landmarks, Fraction.of(1))
+
+  var shares: List<Share> = copy request.shares
+  rng.shuffle(edit shares)
+  rng.shuffle(edit steps)
+  directions = steps.map(((x, y)) => direction_of(x, y))
+  expect amounts(Request { ..request, shares, directions }) == amounts(request)
 }
 
 test "nor does it on fields of which most can be divided, among up to six growers" {
