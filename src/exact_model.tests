@@ -3,14 +3,20 @@
 // that it shares with the program is the arithmetic of fractions, which is proved.
 import ./fixtures { whole }
 import ./fraction { Fraction, total }
-import ./model { Layout, orders }
+import ./model { Landmark, Layout, orders }
 
 pub data Place { x: Fraction, y: Fraction }
 
 type Segment { from: Place, to: Place, is_road: Bool = false }
 
 // The fences are the lines `a * x + b * y = position`, for `normal = (a, b)`.
-pub data Survey { corners: List<(Int, Int)>, roads: List<Int>, normal: (Int, Int) }
+pub data Survey {
+  corners: List<(Int, Int)>,
+  roads: List<Int>,
+  normal: (Int, Int),
+  landmarks: List<Landmark>,
+  clearance: Fraction,
+}
 
 fn quotient(a: Fraction, b: Fraction) -> Fraction {
   if b.sign() < 0 { quotient(a.neg(), b.neg()) } else { a.times(b.denominator).over(b.numerator) }
@@ -195,37 +201,128 @@ fn Survey.positions_near(self, area: Fraction) -> List<Int> {
     )
 }
 
+pub fn Survey.positions_of(self, landmark: Landmark) -> List<Int> {
+  landmark.points.map(((x, y)) => @normal.0 * x + @normal.1 * y)
+}
+
+// Whether a line that's `steps` positions from a point misses it, and by at least the clearance.
+pub fn Survey.is_clear(self, steps: Int) -> Bool {
+  square = Fraction.of(steps).times(whole(steps)).over(whole(@normal.0.pow(2) + @normal.1.pow(2)))
+  steps != 0 and not square.is_below(@clearance.mul(@clearance))
+}
+
+// `behind` has the numbers of the shares on the fence's lower side.
+fn Survey.bars(self, position: Int, behind: [Int]) -> Bool {
+  @landmarks.any(landmark => {
+    steps = @positions_of(landmark).map(point => position - point)
+    steps.any(each => not @is_clear(each) or each.sign() != steps[0].sign())
+      or (landmark.keeper is some(keeper) and behind.has(keeper) != (steps[0] > 0))
+  })
+}
+
+// The positions that only just clear some point. Any unbarred one beside a barred one is among
+// them.
+fn Survey.narrow_misses(self) -> List<Int> {
+  var steps = 0
+  for bit in reverse 0..50 {
+    if not @is_clear(steps + (1 << bit)) { steps += 1 << bit }
+  }
+
+  @landmarks
+    .flat_map(landmark => @positions_of(landmark))
+    .flat_map(point => [point - steps - 1, point + steps + 1])
+}
+
 pub data Verdict {
   valid: Int = 0,
   no_land: Int = 0,
   in_pieces: Int = 0,
   no_access: Int = 0,
+  no_room: Int = 0,
+  pins_tried: Int = 0,
   winner: (Layout, List<Fraction>)? = none,  // With its shortages, from the worst down.
 }
 
-// Tries every order of `weights`, with each fence at most one step from its exact place.
+// One direction, with what has been measured so far, and the order of the shares that's being
+// tried.
+type Trial {
+  survey: Survey,
+  frontage: Fraction,
+  narrow_misses: List<Int>,
+  parcels: Map<(Int, Int), Parcel> = Map(),
+  places: Map<Text, List<Int>> = Map(),
+  order: List<Int> = [],
+  agreed: List<Fraction> = [],
+}
+
+fn Trial.parcel(edit self, from: Int, to: Int) -> Parcel {
+  @parcels.get_or_insert_by((from, to), () => @survey.parcel(from, to))
+}
+
+// Each grower's area, if those between one pin and the next are all equally short.
+fn Trial.aimed_areas(edit self, pins: Map<Int, Int>) -> List<Fraction> {
+  var areas = List<Fraction>()
+  pinned = pins.keys().sorted()
+  for at in 1..pinned.size {
+    (from, to) = (pinned[at - 1], pinned[at])
+    land = @parcel(pins[from], pins[to]).area
+    surplus = land.sub(total(@agreed[from..to])).over(whole(to - from))
+    areas.append(@agreed[from..to].map(area => area.add(surplus).in_lowest_terms()))
+  }
+
+  areas
+}
+
+// Tries every order of `weights`, with the fences where aiming and pinning put them.
 pub fn Verdict.try_all(edit self, survey: Survey, weights: [Int], frontage: Fraction) {
   positions = survey.positions().sorted()
-  var parcels = Map<(Int, Int), Parcel>(), places = Map<Text, List<Int>>()
+  ends = Map.of_pairs([(0, positions[0]), (weights.size, positions[positions.size - 1])])
+  var trial = Trial { survey, frontage, narrow_misses: survey.narrow_misses() }
   for order in orders(List.filled_by(weights.size, at => at)) {
-    agreed = order.map(share => survey.area().mul(Fraction.of(weights[share], weights.sum())))
-    var starts: List<List<Int>> = [[positions[0]]]
-    for count in 1..agreed.size {
-      area = total(agreed[..count])
-      near = places.get_or_insert_by("{area}", () => survey.positions_near(area))
-      starts = starts.flat_map(start => near.map(position => start + [position]))
+    trial.order = order
+    trial.agreed = order.map(share => survey.area().mul(Fraction.of(weights[share], weights.sum())))
+    @try_pins(edit trial, ends)
+  }
+}
+
+// `pins` has the position of each pinned line, by its number.
+fn Verdict.try_pins(edit self, edit trial: Trial, pins: Map<Int, Int>) {
+  areas = trial.aimed_areas(pins)
+  if areas.any(area => area.sign() <= 0) {
+    @no_land += 1
+    return
+  }
+
+  var layouts: List<List<Int>> = [[pins[0]]]
+  for fence in 1..=areas.size {
+    if pins.get(fence) is some(position) {
+      layouts = layouts.map(lines => lines + [position])
+      continue
     }
 
-    for start in starts {
-      lines = start + [positions[positions.size - 1]]
-      var plots = List<Parcel>()
-      for at in 0..agreed.size {
-        (from, to) = (lines[at], lines[at + 1])
-        plots.push(parcels.get_or_insert_by((from, to), () => survey.parcel(from, to)))
+    (area, behind) = (total(areas[..fence]), trial.order[..fence])
+    near = trial.places.get_or_insert_by("{area}", () => trial.survey.positions_near(area))
+    stops = near.filter(position => not trial.survey.bars(position, behind))
+    if stops.is_empty() {
+      open = trial.narrow_misses.filter(position => not trial.survey.bars(position, behind))
+      if open.is_empty() { @no_room += 1 }
+      for side in [open.filter(at => at > near[0]).min(), open.filter(at => at < near[0]).max()] {
+        var more = copy pins
+        more[fence] = side else continue
+        @pins_tried += 1
+        @try_pins(edit trial, more)
       }
 
-      @judge(Layout { normal: survey.normal, order, lines }, plots, agreed, frontage)
+      return
     }
+
+    layouts = layouts.flat_map(lines => stops.map(position => lines + [position]))
+  }
+
+  for lines in layouts {
+    plots = List.filled_by(areas.size, at => trial.parcel(lines[at], lines[at + 1]))
+    layout = Layout { normal: trial.survey.normal, order: trial.order, lines }
+    @judge(layout, plots, trial.agreed, trial.frontage)
   }
 }
 

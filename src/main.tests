@@ -166,10 +166,11 @@ test "lost output exits with 3, whatever it was going to say" with scenarios {
 // field.
 fn check_printout(job: Job) -> Bool {
   (ran, expected) = (run_command("", input: job.input()), job.verdict())
-  counts = ["valid", "no land", "separate pieces", "road frontage"].map(
+  counts = ["valid", "no land", "separate pieces", "road frontage", "room for a fence"].map(
     ending => printed_count(ran.stdout, ending)
   )
-  expect counts == [expected.valid, expected.no_land, expected.in_pieces, expected.no_access]
+  expect counts
+    == [expected.valid, expected.no_land, expected.in_pieces, expected.no_access, expected.no_room]
   expect ran.stdout.contains("\nTried {counts.sum().with_commas()} division") and ran.stderr == ""
 
   (layout, _) = expected.winner else {
@@ -196,5 +197,20 @@ test "and for fields of which many can be divided, and many can't" with scenario
   with_tool(() => {
     divided = List.filled_by(80, seed => check_printout(Job.random(u64(1000 + seed), 2 + seed % 3)))
     expect 20 < divided.count(was_divided => was_divided) < 70
+  })
+}
+
+test "and for fields with sites, many of which move a fence or leave it no room" with scenarios {
+  set_time_limit(120s)
+  jobs = List.filled_by(200, seed => Job.random_with_sites(u64(seed), 2 + seed % 2))
+  with_tool(() => {
+    var moved = 0, cramped = 0
+    for job in jobs {
+      verdict = job.verdict()
+      if check_printout(job) and verdict.pins_tried > 0 { moved += 1 }
+      if verdict.no_room > 0 { cramped += 1 }
+    }
+
+    expect moved > 15 and cramped > 10
   })
 }

@@ -118,12 +118,28 @@ fn Row.share(self) -> Int {
   @grower.trim_prefix("G").to_int() else panic("{@grower} isn't a grower")
 }
 
+// Each site lies wholly in the plot of the grower printed for it, who is its keeper if it has one,
+// and no fence comes nearer than the clearance.
+fn check_sites(paragraph: Str, survey: Survey, rows: [Row], lines: [Int]) {
+  expect paragraph.lines().size == survey.landmarks.size
+  for at, line in paragraph.lines() {
+    landmark = survey.landmarks[at]
+    plot = rows.find_where(row => line == "Site S{at} goes to {row.grower}")
+      else panic("`{line}` doesn't give site {at} to a grower")
+    if landmark.keeper is some(share) { expect rows[plot].share() == share }
+    for position in survey.positions_of(landmark) {
+      expect lines[plot] <= position <= lines[plot + 1]
+      expect lines[1..rows.size].all(fence => survey.is_clear(fence - position))
+    }
+  }
+}
+
 // Checks every number in a printed division, and returns the layout that it describes.
 pub fn check_printed_division(job: Job, output: Str) -> Layout {
   paragraphs = output.split_text("\n\n").list()
   rows = paragraphs[1].lines()[1..].map(line => Row.read(line))
   expect rows.map(row => row.share()).sorted() == List.filled_by(job.weights.size, at => at)
-  expect paragraphs.size == rows.size + 2
+  expect paragraphs.size == rows.size + if job.landmarks.is_empty() { 2 } else { 3 }
 
   fences = List.filled_by(rows.size - 1, at => Fence.read(paragraphs[at + 2], at + 1))
   survey = job.survey(fences.first()?.normal else job.normals[0])
@@ -139,6 +155,7 @@ pub fn check_printed_division(job: Job, output: Str) -> Layout {
   var lines: List<Int> = [corners[0]]
   lines.append(fences.map(fence => fence.position) + [corners[corners.size - 1]])
   for at, row in rows { row.check(job, survey, lines[at], lines[at + 1]) }
+  if not job.landmarks.is_empty() { check_sites(paragraphs[rows.size + 1], survey, rows, lines) }
 
   expect exact(between(output, "Field area: ", "\n")).equals(survey.area())
   expect total(rows.map(row => row.area)).equals(survey.area())

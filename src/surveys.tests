@@ -1,9 +1,10 @@
 // Random fields as a surveyor would give them, and the program's answers beside the exact model's.
 import random
 import ./exact_model { Survey, Verdict }
-import ./fixtures { random_corners, small, whole }
+import ./fixtures { random_corners, random_landmarks, small, whole }
 import ./fraction { Fraction }
 import ./input
+import ./model { Landmark }
 import ./search { divide }
 
 // The growers are named G0, G1 and so on, and share the field in proportion to `weights`.
@@ -13,6 +14,8 @@ pub data Job {
   normals: List<(Int, Int)>,
   weights: List<Int>,
   frontage: Fraction,
+  landmarks: List<Landmark> = [],  // They're named S0, S1 and so on.
+  clearance: Fraction = Fraction.of(0),
 }
 
 // Points east, or else due north, and its parts have no common factor.
@@ -54,6 +57,18 @@ pub fn Job.random(seed: u64, share_count: Int) -> Job {
   }
 }
 
+// The same, with some sites.
+pub fn Job.random_with_sites(seed: u64, share_count: Int) -> Job {
+  job = Job.random(seed, share_count)
+  var rng = random.new(~seed)
+  width = (job.corners[0].0 - job.corners[1].0).abs()
+  Job {
+    ..job,
+    landmarks: random_landmarks(edit rng, job.corners, share_count, 5),
+    clearance: Fraction.of(rng.below(3) * rng.below(width + 1), 70),
+  }
+}
+
 // The program's input. Some roads are named backwards, and some directions are multiples.
 pub fn Job.input(self) -> Text {
   var text = "frontage {@frontage}\n"
@@ -69,11 +84,17 @@ pub fn Job.input(self) -> Text {
   }
 
   for at, weight in @weights { text.add("share {weight}/{@weights.sum()} G{at}\n") }
+  if @clearance.sign() > 0 { text.add("clearance {@clearance}\n") }
+  for at, landmark in @landmarks {
+    if landmark.keeper is some(share) { text.add("keep S{at} g{share}\n") }
+    text.add("site S{at} {landmark.points.map(((x, y)) => "{x} {y}").join(" ")}\n")
+  }
+
   text
 }
 
 pub fn Job.survey(self, normal: (Int, Int)) -> Survey {
-  Survey { corners: @corners, roads: @roads, normal }
+  Survey { corners: @corners, roads: @roads, normal, landmarks: @landmarks, clearance: @clearance }
 }
 
 pub fn Job.verdict(self) -> Verdict {
@@ -90,6 +111,7 @@ fn compare_with_model(job: Job) -> Verdict {
   expect contest.rejected_count(:no_land) == expected.no_land
   expect contest.rejected_count(:in_pieces) == expected.in_pieces
   expect contest.rejected_count(:no_access) == expected.no_access
+  expect contest.rejected_count(:no_room) == expected.no_room
   expect (contest.winner is none) == (expected.winner is none)
 
   (some(best), some((layout, shortages))) = (contest.winner, expected.winner) else return expected
@@ -146,6 +168,11 @@ test "so are fields that between them give every verdict but no land" {
   expect verdicts.count(verdict => verdict.valid > 0) > 20
   expect verdicts.count(verdict => verdict.in_pieces > 0) > 20
   expect verdicts.count(verdict => verdict.no_access > 0) > 20
+}
+
+test "so is any surveyed field with sites" (seed: u64) {
+  set_time_limit(120s)
+  _ = compare_with_model(Job.random_with_sites(seed, 1 + Int(seed % 3)))
 }
 
 test "a share too thin for one step gets no land in some of its places" {
