@@ -4,12 +4,15 @@ import big { Integer }
 import ./direction { Direction }
 import ./division { Share }
 import ./field { Field }
-import ./fraction { Fraction }
-import ./group { Group, group_of, max_shares, members, total_part }
+import ./fraction { Fraction, at_most, is_difference, is_same }
+import ./group {
+  Group, Shares, group_for, group_of, has_share, max_shares, members, members_of, part_for,
+  total_part,
+}
 import ./sites { Obstacles, Sites }
 import ./sweep { Sweep }
 
-part steps
+part steps, proofs/aiming
 
 // A line that stays where it is, and the shares on its lower side.
 data Pin { position: Integer, behind: Group }
@@ -20,9 +23,22 @@ data Run { from: Pin, to: Pin }
 // `order` has the shares' numbers, going across the field. `pins` has a place for each line around
 // their plots, so plot `at` lies between lines `at` and `at + 1`. The first and last are pinned.
 fn run_of(order: [Int], pins: [Integer?], plot: Size) -> Run {
+  proved require fit_each_other(order, pins) and plot < order.size
+  claim result == run_around(order, pins, plot)
+
   var from = plot, to = plot + 1
-  while pins[from] is none { from -= 1 }
-  while pins[to] is none { to += 1 }
+  while pins[from] is none {
+    invariant from <= plot and last_pinned(pins, from) == last_pinned(pins, plot)
+
+    from -= 1
+  }
+
+  while pins[to] is none {
+    invariant plot < to <= order.size and next_pinned(pins, to) == next_pinned(pins, plot + 1)
+
+    to += 1
+  }
+
   (some(start), some(end)) = (pins[from], pins[to]) else panic("those two are pinned")
   Run {
     from: Pin { position: start, behind: group_of(order[..from]) },
@@ -32,17 +48,22 @@ fn run_of(order: [Int], pins: [Integer?], plot: Size) -> Run {
 
 // A fence has stops if there are unbarred positions up to one step from its aim. Otherwise its
 // detours are the nearest unbarred position on each side that has one.
-data Aim { stops: List<Integer>, detours: List<Integer> }
+pub data Aim { stops: List<Integer>, detours: List<Integer> }
 
 // The field, the shares and the sites, as fences that run in one direction meet them.
 pub type Ground {
   pub readonly sweep: Sweep,
-  pub readonly shares: List<Share>,
-  field_area: Fraction,
-  obstacles: Obstacles,
+  pub readonly shares: Shares,
+  pub readonly field_area: Fraction,
+  pub readonly obstacles: Obstacles,
 }
+  claim @sweep.field_area == @field_area and @obstacles.direction == @sweep.direction
 
-pub fn Ground.new(field: Field, shares: [Share], sites: Sites, direction: Direction) -> Ground {
+pub fn Ground.new(field: Field, shares: Shares, sites: Sites, direction: Direction) -> Ground {
+  claim result.sweep.direction == direction and result.field_area == field.area
+  claim result.shares == shares and result.obstacles.sites == sites
+  claim Sweep(field, direction) returns _ and Sweep(field, direction) == result.sweep
+
   Ground {
     sweep: Sweep(field, direction),
     shares,
@@ -53,6 +74,8 @@ pub fn Ground.new(field: Field, shares: [Share], sites: Sites, direction: Direct
 
 // Only the field's two ends are pinned.
 pub fn Ground.first_pins(self) -> List<Integer?> {
+  claim result == @end_pins()
+
   var pins: List<Integer?> = List.filled(@shares.size + 1, none)
   pins[0] = @sweep.first
   pins[@shares.size] = @sweep.last
@@ -61,38 +84,98 @@ pub fn Ground.first_pins(self) -> List<Integer?> {
 
 // The shares that are in `behind`, and past the pin.
 fn Ground.shares_past(self, pin: Pin, behind: Group) -> List<Share> {
+  claim if pin.behind == 0 { result == members_of(behind, @shares) }
+
   members(behind & ~pin.behind, @shares)
+}
+
+fn Ground.agreed_for(self, shares: [Share]) -> Fraction {
+  claim is_agreed_for(shares, @field_area, result)
+
+  total_part(shares).mul(@field_area)
 }
 
 // How short each grower in the run is, if they're all equally so.
 fn Ground.shortage_in(self, run: Run) -> Fraction {
+  claim if @is_whole(run) { result.top() == 0 }
+
   growers = @shares_past(run.from, run.to.behind)
-  land = @sweep.area_behind(run.to.position).sub(@sweep.area_behind(run.from.position))
-  total_part(growers).mul(@field_area).sub(land).over(Integer.from_int(growers.size))
+  (start, end) = (@sweep.area_behind(run.from.position), @sweep.area_behind(run.to.position))
+  (agreed, land) = (@agreed_for(growers), end.sub(start))
+  missing = agreed.sub(land)
+  proof if @is_whole(run) {
+    taking_nothing_changes_nothing(land, end, start)
+    the_whole_field_has_all_that_was_agreed(@shares, @field_area, agreed, end, land, missing)
+  }
+
+  missing.over(Integer.from_int(growers.size))
 }
 
 fn Ground.gives_land(self, run: Run) -> Bool {
+  claim if @is_whole(run) { result }
+
   shortage = @shortage_in(run)
   @shares_past(run.from, run.to.behind).all(share => shortage.is_below(share.part.mul(@field_area)))
 }
 
 // The area to have behind a fence in the run, if the shares `behind` are on its lower side.
 fn Ground.target(self, run: Run, behind: Group) -> Fraction {
+  claim if @is_whole(run) {
+    is_agreed_for(members_of(behind, @shares), @field_area, result)
+  }
+
   passed = @shares_past(run.from, behind)
   lost = @shortage_in(run).times(Integer.from_int(passed.size))
-  @sweep.area_behind(run.from.position).add(total_part(passed).mul(@field_area).sub(lost))
+  (start, agreed) = (@sweep.area_behind(run.from.position), @agreed_for(passed))
+  land = agreed.sub(lost)
+  area = start.add(land)
+  proof if @is_whole(run) {
+    taking_nothing_changes_nothing(land, agreed, lost)
+    an_equal_area_is_agreed_too(passed, @field_area, agreed, land)
+    prove is_same(area, land)
+    an_equal_area_is_agreed_too(passed, @field_area, land, area)
+  }
+
+  area
 }
 
 fn Ground.aim(self, run: Run, behind: Group) -> Aim {
-  (near, shares) = (@sweep.positions_near(@target(run, behind)), members(behind, @shares))
-  stops = near.filter(position => not @obstacles.bar(position, shares))
-  var detours = List<Integer>()
-  if stops.is_empty() {
-    if @obstacles.nearest_below(near[0], shares) is some(below) { detours.push(below) }
-    if @obstacles.nearest_above(near[0], shares) is some(above) { detours.push(above) }
+  claim is_rising(result.stops) and is_rising(result.detours)
+  claim every position in result.stops + result.detours {
+    not @obstacles.is_barred(position, members_of(behind, @shares))
   }
 
-  Aim { stops, detours }
+  claim if @target(run, behind) returns area and @sweep.positions_near(area) returns near {
+    every position: Integer {
+      result.stops.has(position)
+        == (near.has(position) and not @obstacles.is_barred(position, members_of(behind, @shares)))
+    }
+  }
+
+  claim if @target(run, behind) returns area and @sweep.positions_near(area) returns near {
+    every position: Integer {
+      result.detours.has(position)
+        == (result.stops.is_empty()
+          and near.size > 0
+          and @obstacles.is_nearest(position, near[0], members_of(behind, @shares)))
+    }
+  }
+
+  claim if @obstacles.sites.all.is_empty() { result.detours.is_empty() }
+  claim if @obstacles.sites.all.is_empty()
+      and @is_whole(run)
+      and is_some_of_the_field(members_of(behind, @shares)) {
+    are_near_for(members_of(behind, @shares), @field_area, @sweep, result.stops)
+  }
+
+  (area, shares) = (@target(run, behind), members(behind, @shares))
+  proof an_agreed_area_is_within_the_field(shares, @field_area, area)
+  near = @sweep.positions_near(area)
+  stops = near.filter(position => not @obstacles.bar(position, shares))
+  if not stops.is_empty() { return Aim { stops, detours: [] } }
+
+  prove @obstacles.is_barred(near[0], shares)
+  Aim { stops, detours: @obstacles.nearest_around(near[0], shares) }
 }
 
 pub type Step =
@@ -107,23 +190,43 @@ pub type Aimer {
   known_runs: Map<Run, Bool> = Map(),
   known_aims: Map<(Run, Group), Frozen<Aim>> = Map(),
 }
+  claim every run, known in @known_runs {
+    @ground.gives_land(run) returns _ and @ground.gives_land(run) == known
+  }
+
+  claim every key, known in @known_aims {
+    @ground.aim(key.0, key.1) returns _ and @ground.aim(key.0, key.1) == known
+  }
 
 pub fn Aimer.new(take ground: Ground) -> Aimer { Aimer { ground } }
 
 // Aims the unpinned fences, and says what has to be done next.
 pub fn Aimer.next_step(edit self, order: [Int], pins: [Integer?]) -> Step {
+  proved require fit_each_other(order, pins)
+  claim @ground == old @ground and @ground.calls_for(order, pins, result)
+
   for plot in 0..order.size {
+    invariant @ground == old @ground
+    invariant every earlier in 0..plot { @ground.leaves_land_from(order, pins, earlier) }
+
     if pins[plot] is not none and not @gives_land(run_of(order, pins, plot)) { return :no_land }
   }
 
   var stops = List<List<Integer>>()
   for line, pin in pins {
+    invariant @ground == old @ground and stops.size == line
+    invariant every earlier, each in stops {
+      each == @ground.stops_of(order, pins, earlier) and each.size > 0 and is_rising(each)
+    }
+
     if pin is some(position) {
       stops.push([position])
       continue
     }
 
     aim = @aim(run_of(order, pins, line), group_of(order[..line]))
+    prove aim.stops == @ground.stops_of(order, pins, line)
+    proof if aim.stops.is_empty() { the_first_without_stops(@ground, order, pins, line) }
     if aim.stops.is_empty() { return :pin(line, aim.detours) }
     stops.push(aim.stops)
   }
@@ -132,6 +235,9 @@ pub fn Aimer.next_step(edit self, order: [Int], pins: [Integer?]) -> Step {
 }
 
 fn Aimer.gives_land(edit self, take run: Run) -> Bool {
+  claim @ground == old @ground
+  claim @ground.gives_land(old run) returns _ and @ground.gives_land(old run) == result
+
   if @known_runs.get(run) is some(known) { return known }
 
   gives_land = @ground.gives_land(run)
@@ -140,6 +246,9 @@ fn Aimer.gives_land(edit self, take run: Run) -> Bool {
 }
 
 fn Aimer.aim(edit self, take run: Run, behind: Group) -> Frozen<Aim> {
+  claim @ground == old @ground
+  claim @ground.aim(old run, behind) returns _ and @ground.aim(old run, behind) == result
+
   key = (run, behind)
   if @known_aims.get(key) is some(known) { return known }
 

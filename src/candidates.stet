@@ -14,6 +14,11 @@ pub spec fn is_candidate(request: Request, division: Division) -> Bool {
     )
 }
 
+pub spec fn is_ground_for(request: Request, ground: Ground) -> Bool {
+  Ground(request.field, request.shares, request.sites, ground.sweep.direction) returns _
+    and Ground(request.field, request.shares, request.sites, ground.sweep.direction) == ground
+}
+
 spec fn is_tried_on(ground: Ground, request: Request, division: Division) -> Bool {
   is_laid_out(request, ground.sweep, division)
     and ground.leads_to(order_of(request, division), ground.end_pins(), positions_of(division))

@@ -2,7 +2,7 @@
 import ./division { Division, Rejection, is_valid, the_worst_counts_first }
 import ./fairness { does_better, doing_better_carries_over, is_as_fair, is_fairer }
 import ./fraction { Fraction, at_most }
-import ./precedence { Listing, comes_before }
+import ./precedence { Listing, comes_before, coming_before_carries_over }
 
 pub type Contest {
   pub readonly listing: Listing,
@@ -41,6 +41,11 @@ pub type Contest {
 
   claim @valid_count == @tried.count(division => is_valid(division))
 
+spec fn holds_off(listing: Listing, best: Division, rival: Division) -> Bool {
+  does_better(best.shortages(), rival.shortages())
+    or (is_as_fair(best.shortages(), rival.shortages()) and not comes_before(listing, rival, best))
+}
+
 pub fn Contest.new(take listing: Listing) -> Contest { Contest { listing } }
 
 pub fn Contest.enter(edit self, take division: Division) {
@@ -67,12 +72,13 @@ pub fn Contest.enter(edit self, take division: Division) {
 
   prove every earlier in old @tried {
     if is_valid(earlier) {
-      does_better(shortages, earlier.shortages()) and at_most(division.worst(), earlier.worst())
+      holds_off(@listing, division, earlier) and at_most(division.worst(), earlier.worst())
     }
   } by {
     // It beats the old winner, and so it beats everything that the old winner did.
-    if is_valid(earlier) {
+    if is_valid(earlier) and @winner is some(best) {
       doing_better_carries_over(shortages, @record, earlier.shortages())
+      coming_before_carries_over(@listing, earlier, division, best)
     }
 
     the_worst_counts_first(division, earlier)
@@ -83,6 +89,10 @@ pub fn Contest.enter(edit self, take division: Division) {
 }
 
 // Counts one division that was given up before all of its fences were placed.
-pub fn Contest.reject(edit self, reason: Rejection) { @rejections.increment(reason) }
+pub fn Contest.reject(edit self, reason: Rejection) {
+  claim @tried == old @tried and @listing == old @listing
+
+  @rejections.increment(reason)
+}
 
 pub fn Contest.rejected_count(self, reason: Rejection) -> Int { @rejections.get(reason) else 0 }

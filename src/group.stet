@@ -9,14 +9,40 @@ pub type Group = Int where 0 <= it < 1 << max_shares
 
 pub fn has_share(group: Group, share: Size) -> Bool { (group >> share) & 1 == 1 }
 
+fn with_share(group: Group, share: Int) -> Group {
+  require 0 <= share < max_shares
+  claim every other in 0..max_shares {
+    has_share(result, other) == (other == share or has_share(group, other))
+  }
+
+  group | (1 << share)
+}
+
 pub fn group_of(numbers: [Int]) -> Group {
+  require every number in numbers { 0 <= number < max_shares }
+  claim result == group_for(numbers)
+
   var group: Group = 0
-  for number in numbers { group = group | (1 << number) }
+  for at, number in numbers {
+    invariant group == group_for(numbers[..at])
+
+    group = with_share(group, number)
+  }
+
   group
+}
+
+pub spec fn group_for(numbers: [Int]) -> Group {
+  claim every share in 0..max_shares { has_share(result, share) == numbers.has(share) }
+
+  last = numbers.last() else return 0
+  earlier = group_for(numbers[..numbers.size - 1])
+  if 0 <= last < max_shares { with_share(earlier, last) } else { earlier }
 }
 
 // The group's shares, in the order that they were listed.
 pub fn members(group: Group, shares: [Share]) -> List<Share> {
+  require shares.size <= max_shares
   claim result == members_of(group, shares)
 
   var found = List<Share>()
@@ -44,4 +70,17 @@ pub fn total_part(shares: [Share]) -> Fraction {
   claim result.top() * part_for(shares).bottom == part_for(shares).top * result.bottom()
 
   total(shares.map(share => share.part))
+}
+
+pub type Shares = List<Share>
+  where 1 <= it.size <= max_shares,
+    makes_a_whole(it),
+    every at, share in it {
+      every earlier in it[..at] { earlier.grower != share.grower }
+    }
+
+fn makes_a_whole(shares: [Share]) -> Bool {
+  claim result == (part_for(shares).top == part_for(shares).bottom)
+
+  total_part(shares).equals(Fraction.of(1))
 }

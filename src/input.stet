@@ -5,8 +5,8 @@ import ./direction { Direction }
 import ./division { Share }
 import ./field { Field, Flaw, Point }
 import ./fraction { Fraction }
-import ./group { max_shares, total_part }
-import ./search { Request, Shares }
+import ./group { Shares, max_shares, total_part }
+import ./search { Request }
 import ./sites { Site, Sites }
 
 pub data Mistake { line: Size? = none, message: Text }

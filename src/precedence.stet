@@ -29,6 +29,12 @@ pub spec fn are_alike(listing: Listing, one: Plot, other: Plot) -> Bool {
   not goes_first(listing, one, other) and not goes_first(listing, other, one)
 }
 
+pub proof fn coming_before_carries_over(listing: Listing, a: Division, b: Division, c: Division) {
+  claim if comes_before(listing, a, b) and comes_before(listing, b, c) {
+    comes_before(listing, a, c)
+  }
+}
+
 pub fn Listing.puts_first(self, one: Division, other: Division) -> Bool {
   claim result == comes_before(self, one, other)
 
@@ -36,6 +42,8 @@ pub fn Listing.puts_first(self, one: Division, other: Division) -> Bool {
   if by_direction != 0 { return by_direction < 0 }
 
   for at in 0..min(one.plots.size, other.plots.size) {
+    invariant every earlier in 0..at { are_alike(self, one.plots[earlier], other.plots[earlier]) }
+
     by_share = compare_in(@shares, one.plots[at].share, other.plots[at].share)
     if by_share != 0 { return by_share < 0 }
     by_position = one.plots[at].to.position.compare(other.plots[at].to.position)

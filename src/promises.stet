@@ -6,6 +6,7 @@ pub spec fn keeps_the_promises(request: Request, division: Division) -> Bool {
   shares_out_the_field(request, division)
     and follows_a_listed_direction(request, division)
     and (not request.sites.all.is_empty() or has_fences_near_their_exact_places(request, division))
+    and respects_the_sites(request.sites, division)
     and every plot in division.plots { treats_its_grower_fairly(request, plot) }
 }
 
@@ -31,7 +32,7 @@ spec fn has_fences_near_their_exact_places(request: Request, division: Division)
       stops.has(division.plots[count - 1].to.position)
         and are_near_for(
           placed(request.shares, division.plots[..count]),
-          request,
+          request.field.area,
           Sweep(request.field, division.direction()),
           stops,
         )
@@ -39,17 +40,58 @@ spec fn has_fences_near_their_exact_places(request: Request, division: Division)
   }
 }
 
-// These are the whole positions around the place that would give the shares `behind` exactly what
-// was agreed.
-spec fn are_near_for(behind: [Share], request: Request, sweep: Sweep, stops: [Integer]) -> Bool {
-  any area: Fraction {
-    is_agreed_for(behind, request, area) and sweep.are_near(stops, area)
-  }
+// No fence comes nearer to a site than the clearance. Each site lies between the fences of the plot
+// that's printed for it, which is its keeper's if it has one.
+spec fn respects_the_sites(sites: Sites, division: Division) -> Bool {
+  every site in sites.all { is_respected(site, sites.clearance, division) }
 }
 
-spec fn is_agreed_for(shares: [Share], request: Request, area: Fraction) -> Bool {
-  area.top() * part_for(shares).bottom * request.field.area.bottom()
-    == part_for(shares).top * request.field.area.top() * area.bottom()
+spec fn is_respected(site: Site, clearance: Fraction, division: Division) -> Bool {
+  (plots, direction) = (division.plots, division.direction())
+  keeps_clear = every plot in plots[..plots.size - 1] {
+    site.is_behind(plot.to.position, clearance, direction)
+      or site.is_ahead(plot.to.position, clearance, direction)
+  }
+
+  keeps_clear
+    and if site.plot_in(division) returns at {
+      at < plots.size
+        and (at == 0 or site.is_ahead(plots[at].from.position, clearance, direction))
+        and (at == plots.size - 1 or site.is_behind(plots[at].to.position, clearance, direction))
+        and (site.keeper is none or site.keeper == plots[at].share.grower)
+    }
+}
+
+// Without sites, nothing is pinned or given up. Every order of the shares is tried, with every
+// combination of the whole positions around its fences' exact places.
+pub proof fn without_sites_every_near_position_is_tried(
+  request: Request,
+  ground: Ground,
+  division: Division,
+) {
+  require request.sites.all.is_empty() and is_ground_for(request, ground)
+  require request.directions.has(ground.sweep.direction)
+    and is_laid_out(request, ground.sweep, division)
+  claim is_candidate(request, division) == every line, position in positions_of(division) {
+    ground.stops_of(order_of(request, division), ground.end_pins(), line).has(position)
+  }
+
+  claim every fence in 1..division.plots.size {
+    if ground.aim_of(order_of(request, division), ground.end_pins(), fence) is some(aim) {
+      are_near_for(
+        placed(request.shares, division.plots[..fence]),
+        request.field.area,
+        ground.sweep,
+        aim.stops,
+      )
+    }
+  } by {
+    a_fence_is_aimed_at_its_exact_place(request, ground, division, fence)
+  }
+
+  every_share_is_placed(request, ground.sweep, division)
+  prove division.direction() == ground.sweep.direction
+  without_sites_nothing_is_pinned(ground, order_of(request, division), positions_of(division))
 }
 
 // The plot has land and the frontage that was asked for, and its shortage is counted from its share
@@ -91,6 +133,13 @@ pub proof fn the_order_of_directions_changes_no_amount(one: Request, other: Requ
       and divide(other) returns second
       and first.winner is some(best) {
     second.winner is some(rival) and are_equally_fair(best.shortages(), rival.shortages())
+  }
+
+  prove every division: Division {
+    is_candidate(one, division) == is_candidate(other, division)
+  } by {
+    prove one.directions.has(division.direction()) == other.directions.has(division.direction())
+    prove order_of(one, division) == order_of(other, division)
   }
 
   the_order_of_trying_changes_no_amount(one, other)

@@ -31,17 +31,47 @@ pub spec fn Ground.end_pins(self) -> [Integer?] {
 pub spec fn fit_each_other(order: [Int], pins: [Integer?]) -> Bool {
   pins.size == order.size + 1
     and order.size <= max_shares
+    and pins[0] is not none
+    and pins[order.size] is not none
     and every share in order { 0 <= share < max_shares }
 }
 
 pub spec fn Ground.leaves_land(self, order: [Int], pins: [Integer?]) -> Bool {
-  fit_each_other(order, pins) and every plot in 0..order.size {
-    if pins[plot] is not none {
-      run_of(order, pins, plot) returns _
-        and @gives_land(run_of(order, pins, plot)) returns _
-        and @gives_land(run_of(order, pins, plot))
-    }
+  fit_each_other(order, pins)
+    and every plot in 0..order.size { @leaves_land_from(order, pins, plot) }
+}
+
+// If the plot begins at a pin, there's land for everyone from there to the next.
+spec fn Ground.leaves_land_from(self, order: [Int], pins: [Integer?], plot: Int) -> Bool {
+  if pins.get(plot) is some(some(_)) and run_around(order, pins, plot) is some(run) {
+    if @gives_land(run) returns answer { answer }
   }
+}
+
+spec fn run_around(order: [Int], pins: [Integer?], plot: Int) -> Run? {
+  from = try pin_at(order, pins, last_pinned(pins, plot))
+  to = try pin_at(order, pins, next_pinned(pins, plot + 1))
+  Run { from, to }
+}
+
+spec fn pin_at(order: [Int], pins: [Integer?], line: Int) -> Pin? {
+  if 0 <= line <= order.size and pins.get(line) is some(some(position)) {
+    return Pin { position, behind: group_for(order[..line]) }
+  }
+
+  none
+}
+
+spec fn last_pinned(pins: [Integer?], line: Int) -> Int {
+  decreases line
+
+  if line > 0 and pins.get(line) is some(none) { last_pinned(pins, line - 1) } else { line }
+}
+
+spec fn next_pinned(pins: [Integer?], line: Int) -> Int {
+  decreases pins.size - line
+
+  if pins.get(line) is some(none) { next_pinned(pins, line + 1) } else { line }
 }
 
 pub spec fn Ground.first_without_stops(self, order: [Int], pins: [Integer?]) -> Int? {
@@ -57,14 +87,52 @@ pub spec fn Ground.detours_of(self, order: [Int], pins: [Integer?], fence: Int) 
   if @aim_of(order, pins, fence) is some(aim) { aim.detours } else { [] }
 }
 
-spec fn Ground.aim_of(self, order: [Int], pins: [Integer?], fence: Int) -> Aim? {
-  if fit_each_other(order, pins)
-      and 0 <= fence < order.size
-      and run_of(order, pins, fence) returns run
-      and group_of(order[..fence]) returns behind
-      and @aim(run, behind) returns aim {
+pub spec fn Ground.aim_of(self, order: [Int], pins: [Integer?], fence: Int) -> Aim? {
+  if 0 <= fence < order.size
+      and run_around(order, pins, fence) is some(run)
+      and @aim(run, group_for(order[..fence])) returns aim {
     return aim
   }
 
   none
+}
+
+pub spec fn Ground.calls_for(self, order: [Int], pins: [Integer?], step: Step) -> Bool {
+  match step {
+    :no_land => not @leaves_land(order, pins)
+    :combine(stops) => @leaves_land(order, pins)
+      and @first_without_stops(order, pins) is none
+      and stops.size == pins.size
+      and every line, each in stops { each == @stops_of(order, pins, line) and is_rising(each) }
+    :pin(fence, detours) => @leaves_land(order, pins)
+      and @first_without_stops(order, pins) == fence
+      and fence < pins.size
+      and pins[fence] is none
+      and detours == @detours_of(order, pins, fence)
+      and is_rising(detours)
+  }
+}
+
+pub spec fn is_rising(positions: [Integer]) -> Bool {
+  every at, position in positions {
+    every earlier in positions[..at] { earlier.value() < position.value() }
+  }
+}
+
+// These are the whole positions around the place that would give the shares `behind` exactly what
+// was agreed.
+pub spec fn are_near_for(
+  behind: [Share],
+  field_area: Fraction,
+  sweep: Sweep,
+  stops: [Integer],
+) -> Bool {
+  any area: Fraction {
+    is_agreed_for(behind, field_area, area) and sweep.are_near(stops, area)
+  }
+}
+
+spec fn is_agreed_for(shares: [Share], field_area: Fraction, area: Fraction) -> Bool {
+  area.top() * part_for(shares).bottom * field_area.bottom()
+    == part_for(shares).top * field_area.top() * area.bottom()
 }

@@ -46,11 +46,52 @@ pub fn Surveyor.new(take sweep: Sweep, take terms: Terms, take shares: List<Shar
 // it may end.
 pub type Choices = List<List<Frozen<Plot>>>
 
+pub spec fn are_choices_for(
+  sweep: Sweep,
+  terms: Terms,
+  share: Share,
+  starts: [Integer],
+  ends: [Integer],
+  rows: [List<Frozen<Plot>>],
+) -> Bool {
+  rows.size == starts.size
+    and every at, row in rows { is_row_for(sweep, terms, share, starts[at], ends, row) }
+}
+
+pub spec fn is_row_for(
+  sweep: Sweep,
+  terms: Terms,
+  share: Share,
+  from: Integer,
+  ends: [Integer],
+  row: [Frozen<Plot>],
+) -> Bool {
+  row.size == ends.size and every at, plot in row {
+    is_plot_for(share, from, ends[at], plot) and is_measured(sweep, terms, plot)
+  }
+}
+
+pub spec fn Surveyor.is_like(self, other: Surveyor) -> Bool {
+  @sweep == other.sweep and @terms == other.terms and @shares == other.shares
+}
+
 pub fn Surveyor.choices(edit self, share: Size, starts: [Integer], ends: [Integer]) -> Choices {
+  require share < @shares.size
+  claim @is_like(old self) and are_choices_for(@sweep, @terms, @shares[share], starts, ends, result)
+
   var rows = Choices()
-  for from in starts {
+  for done, from in starts {
+    invariant @is_like(old self)
+      and are_choices_for(@sweep, @terms, @shares[share], starts[..done], ends, rows)
+
     var row = List<Frozen<Plot>>()
-    for to in ends { row.push(@plot(PlotKey { share, from, to })) }
+    for at, to in ends {
+      invariant @is_like(old self)
+        and is_row_for(@sweep, @terms, @shares[share], from, ends[..at], row)
+
+      row.push(@plot(PlotKey { share, from, to }))
+    }
+
     rows.push(row)
   }
 
@@ -58,6 +99,10 @@ pub fn Surveyor.choices(edit self, share: Size, starts: [Integer], ends: [Intege
 }
 
 fn Surveyor.plot(edit self, take key: PlotKey) -> Frozen<Plot> {
+  require key.share < @shares.size
+  claim @is_like(old self) and is_measured(@sweep, @terms, result)
+  claim is_plot_for(@shares[old key.share], old key.from, old key.to, result)
+
   if @known_plots.get(key) is some(known) { return known }
 
   (from, to) = (@line(key.from), @line(key.to))
@@ -67,6 +112,8 @@ fn Surveyor.plot(edit self, take key: PlotKey) -> Frozen<Plot> {
 }
 
 fn Surveyor.line(edit self, position: Integer) -> Frozen<Line> {
+  claim @is_like(old self) and result.position == position and is_line_of(@sweep, result)
+
   if @known_lines.get(position) is some(known) { return known }
 
   line = Frozen.of(Line.at(@sweep, position))

@@ -15,8 +15,9 @@ proof fn order_is_kept(a: Fraction, b: Fraction, c: Fraction) {
 }
 
 pub proof fn doing_better_carries_over(a: [Fraction], b: [Fraction], c: [Fraction]) {
-  require does_better(a, b) and is_as_fair(b, c)
-  claim does_better(a, c)
+  require is_as_fair(a, b) and is_as_fair(b, c)
+  claim is_as_fair(a, c)
+  claim if does_better(a, b) or does_better(b, c) { does_better(a, c) }
 
   prove every at in 0..min(a.size, min(b.size, c.size)) {
     (if is_same(a[at], b[at]) and is_same(b[at], c[at]) { is_same(a[at], c[at]) })
