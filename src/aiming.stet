@@ -133,7 +133,6 @@ fn Ground.target(self, run: Run, behind: Group) -> Fraction {
     taking_nothing_changes_nothing(land, agreed, lost)
     an_equal_area_is_agreed_too(passed, @field_area, agreed, land)
     prove is_same(area, land)
-    an_equal_area_is_agreed_too(passed, @field_area, land, area)
   }
 
   area
@@ -174,7 +173,6 @@ fn Ground.aim(self, run: Run, behind: Group) -> Aim {
   stops = near.filter(position => not @obstacles.bar(position, shares))
   if not stops.is_empty() { return Aim { stops, detours: [] } }
 
-  prove @obstacles.is_barred(near[0], shares)
   Aim { stops, detours: @obstacles.nearest_around(near[0], shares) }
 }
 
@@ -206,7 +204,6 @@ pub fn Aimer.next_step(edit self, order: [Int], pins: [Integer?]) -> Step {
   claim @ground == old @ground and @ground.calls_for(order, pins, result)
 
   for plot in 0..order.size {
-    invariant @ground == old @ground
     invariant every earlier in 0..plot { @ground.leaves_land_from(order, pins, earlier) }
 
     if pins[plot] is not none and not @gives_land(run_of(order, pins, plot)) { return :no_land }

@@ -23,11 +23,7 @@ pub fn group_of(numbers: [Int]) -> Group {
   claim result == group_for(numbers)
 
   var group: Group = 0
-  for at, number in numbers {
-    invariant group == group_for(numbers[..at])
-
-    group = with_share(group, number)
-  }
+  for number in numbers { group = with_share(group, number) }
 
   group
 }
@@ -47,8 +43,6 @@ pub fn members(group: Group, shares: [Share]) -> List<Share> {
 
   var found = List<Share>()
   for at, share in shares {
-    invariant found == members_of(group, shares[..at])
-
     if has_share(group, at) { found.push(share) }
   }
 

@@ -139,7 +139,6 @@ pub proof fn the_order_of_directions_changes_no_amount(one: Request, other: Requ
     is_candidate(one, division) == is_candidate(other, division)
   } by {
     prove one.directions.has(division.direction()) == other.directions.has(division.direction())
-    prove order_of(one, division) == order_of(other, division)
   }
 
   the_order_of_trying_changes_no_amount(one, other)

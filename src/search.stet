@@ -109,7 +109,7 @@ fn Search.try_orders(edit self, start: [Int], edit contest: Contest) {
 
   proof no_share_yet(request, ground, start, before)
   for share in 0..count {
-    invariant @is_like(old self) and contest.listing == old contest.listing
+    // Every order that goes on with an earlier share has been tried, and no other.
     invariant covers_shares(request, ground, start, share, before, contest.tried)
 
     spec earlier = contest.tried
@@ -142,9 +142,8 @@ fn Search.try_pins(edit self, order: [Int], pins: [Integer?], edit contest: Cont
     }
     :pin(fence, detours) => {
       if detours.is_empty() { contest.reject(:no_room) }
-      proof no_detour_yet(request, ground, order, pins, fence, before)
       for at, position in detours {
-        invariant @is_like(old self) and contest.listing == old contest.listing
+        // All that has the fence at an earlier detour has been tried, and nothing else.
         invariant covers_detours(
           request,
           ground,
@@ -159,7 +158,6 @@ fn Search.try_pins(edit self, order: [Int], pins: [Integer?], edit contest: Cont
         spec earlier = contest.tried
         var pinned = copy pins
         pinned[fence] = position
-        prove pinned == pins.with_item_at(fence, position)
         @try_pins(order, pinned, edit contest)
         proof one_more_detour(
           request, ground, order, pins, step, fence, detours, at, before, earlier, contest.tried,
@@ -181,7 +179,6 @@ fn Search.choices_for(edit self, order: [Int], stops: [List<Integer>]) -> List<C
   var choices = List<Choices>()
   for at, share in order {
     invariant @is_like(old self) and choices.size == at
-    invariant Plan { request: @request, sweep: @surveyor.sweep, order, stops }.begins_with(choices)
 
     choices.push(@surveyor.choices(share, stops[at], stops[at + 1]))
   }
@@ -213,6 +210,8 @@ fn try_plots(
   proof no_column_yet(plan, choices, start, row, before)
   for column, plot in choices[chosen.size][row] {
     invariant chosen == start and contest.listing == old contest.listing
+
+    // Every division whose next plot ends at an earlier stop has been entered, and no other.
     invariant plan.covers_columns(start, column, before, contest.tried)
 
     spec earlier = contest.tried

@@ -165,7 +165,6 @@ pub fn Obstacles.new(sites: Sites, direction: Direction) -> Obstacles {
 pub fn Obstacles.bar(self, position: Integer, behind: [Share]) -> Bool {
   claim result == @is_barred(position, behind)
 
-  proof the_bands_bar_as_the_sites_do(self, behind)
   @bands.any(band => band.bars(position, behind))
 }
 
@@ -184,7 +183,6 @@ fn Obstacles.nearest_below(self, start: Integer, behind: [Share]) -> Integer? {
   proof the_bands_bar_as_the_sites_do(self, behind)
   var position = copy start
   while @bands.first_where(band => band.bars(position, behind)) is some(band) {
-    invariant position.value() <= start.value()
     invariant every other: Integer {
       if position.value() < other.value() <= start.value() { @is_barred(other, behind) }
     }
@@ -243,7 +241,6 @@ pub fn Obstacles.nearest_around(self, start: Integer, behind: [Share]) -> List<I
   prove every position: Integer {
     @is_nearest(position, start, behind) == (below == position or above == position)
   } by {
-    position.equals_by_value(start)
     if below is some(found) { position.equals_by_value(found) }
     if above is some(found) { position.equals_by_value(found) }
   }

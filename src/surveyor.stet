@@ -80,10 +80,7 @@ pub fn Surveyor.choices(edit self, share: Size, starts: [Integer], ends: [Intege
   claim @is_like(old self) and are_choices_for(@sweep, @terms, @shares[share], starts, ends, result)
 
   var rows = Choices()
-  for done, from in starts {
-    invariant @is_like(old self)
-      and are_choices_for(@sweep, @terms, @shares[share], starts[..done], ends, rows)
-
+  for from in starts {
     var row = List<Frozen<Plot>>()
     for at, to in ends {
       invariant @is_like(old self)

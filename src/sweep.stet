@@ -109,11 +109,8 @@ pub fn Sweep.area_behind(self, position: Integer) -> Fraction {
     invariant if position == @first { passed.value() == 0 }
     invariant if position == @last { passed.value() == doubled_area(@spans[..at]) }
 
-    // These two steps save the prover a long search.
+    // This step saves the prover a long search.
     prove doubled_area(@spans[..at + 1]) == doubled_area(@spans[..at]) + span.doubled_trapezoid()
-    prove if position == @last and position.value() <= span.low.x.value() {
-      span.doubled_trapezoid() == 0
-    }
 
     if position.compare(span.low.x) <= 0 { continue }
     if position.compare(span.high.x) >= 0 {

@@ -87,7 +87,6 @@ proof fn the_ends_make_one_run(ground: Ground, order: [Int], plot: Int) {
 
   only_the_ends_are_pinned(ground, plot)
   the_far_end_is_pinned_next(ground, plot + 1)
-  prove order[..order.size] == order and group_for(order[..0]) == 0
   a_full_group_has_every_share(group_for(order), ground.shares)
 }
 
@@ -131,8 +130,6 @@ proof fn the_first_without_stops(ground: Ground, order: [Int], pins: [Integer?],
 proof fn taking_nothing_changes_nothing(rest: Fraction, all: Fraction, taken: Fraction) {
   require is_difference(rest, all, taken) and taken.top() == 0
   claim is_same(rest, all)
-
-  prove taken.bottom() * (rest.top() * all.bottom()) == taken.bottom() * (all.top() * rest.bottom())
 }
 
 proof fn an_equal_area_is_agreed_too(
@@ -143,10 +140,6 @@ proof fn an_equal_area_is_agreed_too(
 ) {
   require is_agreed_for(shares, field_area, agreed) and is_same(area, agreed)
   claim is_agreed_for(shares, field_area, area)
-
-  part = part_for(shares)
-  prove agreed.bottom() * (area.top() * part.bottom * field_area.bottom())
-    == agreed.bottom() * (part.top * field_area.top() * area.bottom())
 }
 
 proof fn the_whole_field_has_all_that_was_agreed(
@@ -163,7 +156,6 @@ proof fn the_whole_field_has_all_that_was_agreed(
   claim missing.top() == 0
 
   prove is_same(agreed, field_area)
-  prove is_same(land, field_area)
   prove is_same(agreed, land)
 }
 

@@ -94,14 +94,7 @@ proof fn a_plan_is_an_order_and_its_stops(plan: Plan, division: Division) {
       and order_of(plan.request, division) == plan.order
       and plan.allows(positions_of(division)))
 
-  each_share_has_its_rank(plan.request)
   a_division_has_an_order(plan.request, plan.sweep, division)
-  positions_are_those_of_the_lines(division)
-  if plan.completes([], division) {
-    prove is_laid_out(plan.request, plan.sweep, division)
-    prove order_of(plan.request, division) == plan.order
-    prove plan.allows(positions_of(division))
-  }
 }
 
 proof fn a_start_fits_together(plan: Plan, plots: [Frozen<Plot>], row: Int) {
@@ -218,12 +211,4 @@ proof fn no_other_column(plan: Plan, start: [Frozen<Plot>], before: [Division], 
   require plan.is_sound() and start.size < plan.order.size
   require plan.covers_columns(start, plan.stops[start.size + 1].size, before, now)
   claim plan.covers(start, before, now)
-
-  prove every division: Division {
-    if plan.completes(start, division) {
-      plan.ends_early(division, start.size, plan.stops[start.size + 1].size)
-    }
-  } by {
-    prove plan.fits(start.size, division.plots[start.size])
-  }
 }

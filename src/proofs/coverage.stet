@@ -30,10 +30,6 @@ proof fn there_are_only_so_many(numbers: [Int], count: Int) {
   pigeonhole_in_range(numbers, number => number, 0, count)
 }
 
-proof fn each_share_has_its_rank(request: Request) {
-  claim every at, share in request.shares { rank(request.shares, share) == at }
-}
-
 proof fn a_division_has_an_order(request: Request, sweep: Sweep, division: Division) {
   claim if is_laid_out(request, sweep, division) {
     is_order_for(request, order_of(request, division)) and every at, plot in division.plots {
@@ -103,9 +99,7 @@ proof fn just_the_candidates_were_tried(request: Request, tried: [Division]) {
     tried.count_of(division) == once_if(is_candidate(request, division))
   }
 
-  claim every division: Division { tried.has(division) == is_candidate(request, division) } by {
-    count_of_positive(tried, division)
-  }
+  claim every division: Division { tried.has(division) == is_candidate(request, division) }
 }
 
 // The orders of the shares
@@ -162,11 +156,6 @@ proof fn a_whole_order_covers_itself(
   require order.size == request.shares.size
     and covers_pins(request, ground, order, ground.end_pins(), before, now)
   claim covers_orders(request, ground, order, before, now)
-
-  prove every division: Division {
-    begins_in_order(request, ground, order, division)
-      == follows(request, ground, order, ground.end_pins(), division)
-  }
 }
 
 proof fn no_share_yet(request: Request, ground: Ground, start: [Int], tried: [Division]) {
@@ -283,19 +272,6 @@ proof fn no_land_leads_nowhere(
 ) {
   require not ground.leaves_land(order, pins)
   claim covers_pins(request, ground, order, pins, tried, tried)
-
-  prove every division: Division { not ground.leads_to(order, pins, positions_of(division)) }
-}
-
-proof fn no_detour_yet(
-  request: Request,
-  ground: Ground,
-  order: [Int],
-  pins: [Integer?],
-  fence: Int,
-  tried: [Division],
-) {
-  claim covers_detours(request, ground, order, pins, fence, [], tried, tried)
 }
 
 proof fn one_more_detour(

@@ -32,7 +32,6 @@ proof fn the_group_is_behind_the_fence(
     == placed(request.shares, division.plots[..fence])
 
   a_division_has_an_order(request, sweep, division)
-  each_share_has_its_rank(request)
   (numbers, plots) = (order_of(request, division)[..fence], division.plots[..fence])
   prove every at, share in request.shares { numbers.has(at) == is_placed(share, plots) }
   members_are_placed(group_for(numbers), request.shares, plots)
@@ -122,7 +121,6 @@ proof fn a_candidate_has_its_fences_near(request: Request, ground: Ground, divis
 
   (order, plots, pins) = (order_of(request, division), division.plots, ground.end_pins())
   every_share_is_placed(request, ground.sweep, division)
-  positions_are_those_of_the_lines(division)
   without_sites_nothing_is_pinned(ground, order, positions_of(division))
   prove division.direction() == ground.sweep.direction
   prove every count in 1..plots.size {
@@ -138,8 +136,6 @@ proof fn a_candidate_has_its_fences_near(request: Request, ground: Ground, divis
   } by {
     a_fence_is_aimed_at_its_exact_place(request, ground, division, count)
     prove ground.stops_of(order, pins, count).has(plots[count - 1].to.position)
-    prove ground.aim_of(order, pins, count) is some(aim)
-      and aim.stops.has(plots[count - 1].to.position)
   }
 }
 
@@ -248,11 +244,6 @@ proof fn the_first_difference_decides(
   if count > 0 {
     the_first_difference_decides(request, ground, one, other, count - 1)
     (mine, theirs) = (one.plots[count - 1], other.plots[count - 1])
-    prove one.direction() == other.direction()
-    prove every at in 0..count - 1 {
-      are_alike(listing_of(request), one.plots[at], other.plots[at])
-        and are_alike(listing_of(request), other.plots[at], one.plots[at])
-    }
 
     prove are_alike(listing_of(request), mine, theirs)
     mine.to.position.equals_by_value(theirs.to.position)
@@ -286,7 +277,6 @@ proof fn one_of_two_candidates_comes_first(request: Request, one: Division, othe
       0,
     )
     the_first_difference_decides(request, ground, one, other, one.plots.size)
-    prove one.plots == other.plots
   }
 }
 

@@ -5,12 +5,6 @@ spec fn is_margin(steps: Int, clearance: Fraction, direction: Direction) -> Bool
   is_clear(steps, clearance, direction) and not is_clear(steps - 1, clearance, direction)
 }
 
-proof fn further_is_clear_too(near: Int, far: Int, clearance: Fraction, direction: Direction) {
-  claim if near <= far and is_clear(near, clearance, direction) {
-    is_clear(far, clearance, direction)
-  }
-}
-
 proof fn clear_from_the_margin_on(
   steps: Int,
   margin: Int,
@@ -19,9 +13,6 @@ proof fn clear_from_the_margin_on(
 ) {
   require is_margin(margin, clearance, direction)
   claim is_clear(steps, clearance, direction) == (steps >= margin)
-
-  further_is_clear_too(margin, steps, clearance, direction)
-  further_is_clear_too(steps, margin - 1, clearance, direction)
 }
 
 spec fn Band.is_for(self, site: Site, clearance: Fraction, direction: Direction) -> Bool {
@@ -64,12 +55,6 @@ proof fn a_band_fits_its_site(
       clearance,
       direction,
     )
-    clear_from_the_margin_on(
-      position_of(point, direction) - position.value(),
-      margin,
-      clearance,
-      direction,
-    )
   }
 }
 
@@ -83,13 +68,5 @@ proof fn the_bands_bar_as_the_sites_do(obstacles: Obstacles, behind: [Share]) {
   claim every position: Integer {
     obstacles.is_barred(position, behind)
       == any band in obstacles.bands { band.is_barring(position, behind) }
-  }
-
-  prove every position: Integer {
-    every at, band in obstacles.bands {
-      band.is_barring(position, behind) == obstacles.sites.all[at].bars(
-        position, behind, obstacles.sites.clearance, obstacles.direction,
-      )
-    }
   }
 }
