@@ -157,7 +157,7 @@ fn Sweep.first_position_with(self, area: Fraction) -> Integer {
     }
   }
 
-  var short = @first, enough = @last
+  var short = @first, enough = @last, probes = List<Probe>()
   while short.add_int(1).compare(enough) < 0 {
     invariant short.value() <= enough.value()
     invariant short == @first
@@ -165,13 +165,45 @@ fn Sweep.first_position_with(self, area: Fraction) -> Integer {
     invariant enough == @last
       or (@area_behind(enough) returns _ and at_most(area, @area_behind(enough)))
 
-    middle = short.add(enough).shr(1)
-    if @area_behind(middle).is_below(area) { short = middle } else { enough = middle }
+    position = next_to_probe(probes, short, enough)
+    excess = @area_behind(position).sub(area)
+    if excess.sign() < 0 { short = position } else { enough = position }
+    probes.push(Probe { position, excess })
   }
 
   proof short.equals_by_value(enough)
   proof short.equals_by_value(enough.sub_int(1))
   enough
+}
+
+// A position that has been measured, and how much too much land is behind it.
+type Probe { position: Integer, excess: Fraction }
+
+// Estimates usually close in after a few probes. On an odd field they may creep, so after this many
+// the search goes back to halving.
+const max_estimates = 12
+
+fn next_to_probe(probes: [Probe], short: Integer, enough: Integer) -> Integer {
+  require short.add_int(1).compare(enough) < 0
+  claim short.value() < result.value() < enough.value()
+
+  if probes.size < max_estimates and estimate(probes) is some(position) {
+    (from_short, from_enough) = (position.compare(short), position.compare(enough))
+    if from_short == 0 { return short.add_int(1) }
+    if from_enough == 0 { return enough.sub_int(1) }
+    if from_short > 0 and from_enough < 0 { return position }
+  }
+
+  short.add(enough).shr(1)
+}
+
+// Where the excess would be zero, if it went on changing as it did between the last two probes.
+fn estimate(probes: [Probe]) -> Integer? {
+  [earlier, last] = probes.last_items(2) else return none
+  change = last.excess.sub(earlier.excess)
+  scaled = last.excess.times(last.position.sub(earlier.position)).times(change.denominator)
+  steps = try scaled.numerator.div_rem_floor(scaled.denominator.mul(change.numerator))
+  last.position.sub(steps.quotient)
 }
 
 // The length of road that borders the land between two positions.

@@ -83,3 +83,11 @@ test "a road on a fence's line belongs to the side that has the land" {
   east_arm = sweep_of(u_shape, 0, 1, [3])
   expect east_arm.hundredths_of_road(0, 4) == 0 and east_arm.hundredths_of_road(4, 6) == 400
 }
+
+test "the place for an area is found even where estimates mislead, as between a lane and a block" {
+  far = 1_000_000_000
+  sweep = sweep_of([(0, 0), (far + 10, 0), (far + 10, far), (far, far), (far, 1), (0, 1)], 0, 1)
+  expect sweep.positions_near(Fraction.of(7, 2)) == [whole(3), whole(4)]
+  expect sweep.positions_near(Fraction.of(far + 1)) == [whole(far), whole(far + 1)]
+  expect sweep.positions_near(Fraction.of(4 * far)) == [2, 3, 4].map(steps => whole(far + steps))
+}
