@@ -57,6 +57,14 @@ pub proof fn one_more(fractions: [Fraction], before: Fraction, next: Fraction, a
     == before.bottom() * (after.top() * sum.bottom * next.bottom())
 }
 
+pub proof fn a_difference_has_the_sign(difference: Fraction, a: Fraction, b: Fraction) {
+  require is_difference(difference, a, b)
+  claim (difference.top() >= 0) == at_most(b, a)
+
+  prove (difference.top() >= 0) == (difference.top() * a.bottom() * b.bottom() >= 0)
+  prove at_most(b, a) == ((a.top() * b.bottom() - b.top() * a.bottom()) * difference.bottom() >= 0)
+}
+
 pub proof fn at_most_is_transitive(a: Fraction, b: Fraction, c: Fraction) {
   claim if at_most(a, b) and at_most(b, c) { at_most(a, c) }
 }

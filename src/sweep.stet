@@ -3,7 +3,7 @@
 import big { Integer }
 import ./direction { Direction, Spot }
 import ./field { Edge, Field, Point, is_closed, shoelace }
-import ./fraction { Fraction, at_most, is_same }
+import ./fraction { Fraction, a_difference_has_the_sign, at_most, is_same }
 import ./length { Length }
 
 part proofs/sweep
@@ -166,7 +166,9 @@ fn Sweep.first_position_with(self, area: Fraction) -> Integer {
       or (@area_behind(enough) returns _ and at_most(area, @area_behind(enough)))
 
     position = next_to_probe(probes, short, enough)
-    excess = @area_behind(position).sub(area)
+    behind = @area_behind(position)
+    excess = behind.sub(area)
+    proof a_difference_has_the_sign(excess, behind, area)
     if excess.sign() < 0 { short = position } else { enough = position }
     probes.push(Probe { position, excess })
   }
