@@ -1,7 +1,8 @@
 # Field Share Divider
 
 Divides an irregular field into up to six agreed shares with parallel fences on whole-number
-positions, keeping every share in one piece with access to the road. Its arithmetic is exact.
+positions, keeping every share in one piece with access to the road, and every well and building
+clear of the fences. Its arithmetic is exact.
 
     stet build
     tmp/main examples/meadow.txt
@@ -62,16 +63,61 @@ It exits with 0 if it found a valid division, 1 if it found none, 2 if the input
 | `direction X Y` | A way that the fences may run: X to the east for every Y to the north, in whole numbers. |
 | `share FRACTION GROWER` | A share, such as `1/3` or `0.25`. The shares have to add up to exactly 1. |
 | `frontage LENGTH` | The least road that each share needs, in total. Without it, any length above zero will do. |
+| `site NAME X Y [X Y ...]` | A well as one point, or a building as its corners, in whole numbers. Each point has to be in the field or on its boundary. The name is one word, in which case matters. |
+| `keep SITE GROWER` | Who must get a site. A site without a keeper may go to anyone. |
+| `clearance LENGTH` | The least distance from any site's point to any fence's line, measured square to the line. Without it, any distance above zero will do. |
 
-A `#` begins a comment.
+The lines may come in any order, and a `#` begins a comment.
+
+## Sites
+
+No fence touches a site, cuts it or comes nearer than the clearance, and a kept site goes to its
+keeper. Sites may overlap, and count as ordinary land. With these lines added, the meadow's fences
+move to x = 27 and x = 64:
+
+    site well 100 20
+    site barn 10 8 24 8 24 18 10 18
+    keep well Ann
+    keep barn Cy
+    clearance 3
+
+After the fences, it says who gets each site:
+
+    Site well goes to Ann
+    Site barn goes to Cy
+
+Shortages are still counted from the agreed areas, so a site can leave a grower well short.
 
 ## What it tries
 
 For each direction and each order of the shares, it finds where each fence would have to stand for
 the shares to be exact, and tries every whole-number position up to one step from there. A slanting
 fence's positions are the lines that pass through a point with whole coordinates. A division is
-rejected if a share gets no land, falls into separate pieces or lacks frontage. A division with
-fences further away isn't found, even if it's valid or fairer.
+rejected if a share gets no land, falls into separate pieces or lacks frontage.
+
+A position is *barred* to a fence if its line touches a site's point, passes between a site's
+points, breaks the clearance, or has a kept site on the opposite side from its keeper. A barred
+fence has to move, however far, and its neighbours share the cost. So for each direction and order,
+it begins with only the field's two ends pinned:
+
+1. It aims the unpinned fences so that the growers between one pin and the next all have the same
+   shortage or surplus. If that leaves somebody an area of zero or less, it counts one division as
+   rejected because a share gets no land, and goes no further.
+2. If each unpinned fence has an unbarred whole position up to one step from its aim, it tries every
+   combination of those.
+3. Otherwise it takes the lowest-numbered fence that has none, pins it at the nearest unbarred
+   position on one side, even outside the field, and starts again from 1. Then it tries the other
+   side. If neither side has one, it counts one division as rejected because the sites leave no room
+   for a fence.
+
+These divisions aren't tried, so they aren't found even if they're valid or fairer:
+- One with an unpinned fence more than a step from its aim. Only a site moves a fence further, and
+  never a lack of frontage or a share in pieces.
+- One with a pinned fence past the nearest unbarred position, such as beyond a second building. A
+  pin also stays where it is when the other fences move.
+- One that pins the fences in another order, or shares out the cost unequally. So if equal
+  shortages would leave a small share no land, it's given up there, though the larger shares might
+  have borne more.
 
 ## Which division wins
 
@@ -85,21 +131,30 @@ second worst, and so on. That holds between directions, as well as within one.
 - The amounts are compared exactly, and not as they're rounded for printing. Neither their total nor
   the number of growers who are short counts.
 
-Only if the lists are the same all the way down does the first one tried win. So listing the shares
-or the directions in another order may change who gets which amount, but never the amounts.
+If the lists are the same all the way down, the direction listed first wins. Within one direction
+the first plot that differs decides: the share listed first, and then the lower position. So listing
+the shares or the directions in another order may change who gets which amount, but never the
+amounts.
 
 ## What's proved, checked and tested
 
 The proofs run from the request, once it has been read, to the winner, before it's printed. They
-cover every run that finishes, and don't show that it will. src/candidates.stet says which divisions
-have to be tried, src/fairness.stet how two are compared, and src/promises.stet what the winner has
-to be.
+cover every run that finishes, and don't show that it will. src/candidates.stet and src/steps.stet
+say which divisions have to be tried, src/fairness.stet and src/precedence.stet how two are
+compared, and src/promises.stet what the winner has to be.
 
 **Proved**
-- The search tries every listed direction, every order of the shares and every combination of the
-  fences' positions, once each, and nothing else.
-- A fence's positions are the whole ones up to one step from a place where the area measured behind
-  it is exactly what was agreed for the shares on that side.
+- For every listed direction and every order of the shares, the search tries each division that the
+  three steps above lead to, once, and nothing else. That takes the aims as it works them out, and
+  its finding that they leave somebody no land. With sites, those two are only tested.
+- A position counts as barred just when it is, with the clearance compared exactly. A fence is tried
+  at all the unbarred positions around its aim, or if there are none, at the nearest on each side.
+- Without sites, nothing is pinned or given up. A fence's positions are the whole ones up to one
+  step from a place where the area measured behind it is exactly what was agreed for the shares on
+  that side, and every combination of them is tried.
+- In the winner, no fence's line touches a site's point or comes nearer than the clearance. All of a
+  site's points lie between the fences of the plot that's named for it, which is its keeper's if it
+  has one. That they're in the field is only tested.
 - In the winner, each share has exactly one plot, and each plot begins where the last one ends. The
   fences stand on whole positions, and all run in the same one of the listed directions.
 - The winner's areas add up exactly to the field's area, as the shoelace formula gives it from the
@@ -122,8 +177,8 @@ to be.
 - Listing the directions in another order changes neither whether there's a winner nor its amounts.
 
 **Checked on every run**
-- The agreed fractions add up to exactly 1, no grower or direction comes twice, and the field's area
-  is above zero. The proofs start from these.
+- The agreed fractions add up to exactly 1, no grower or direction comes twice, each keeper has a
+  share, and the field's area is above zero. The proofs start from these.
 - Each square root that the big-number library works out, since the library doesn't prove those.
 
 **Only tested**
@@ -131,21 +186,28 @@ to be.
   ends, and how much road borders a plot. So is the step from "each fence is one stretch" to "each
   share is one piece", and that the area only grows as a fence moves on, so that a fence has just
   one exact place.
+- That the aims between two pins give the growers there the same shortage, and when that leaves
+  somebody no land.
 - That listing the shares in another order changes none of the amounts. The winner is proved to be
   the fairest of those tried, but that the same divisions are tried in either order is only tested.
 - The counts of rejected divisions.
 - Reading the input: turning its corners and roads into a boundary, refusing one that meets itself,
-  and numbering the lines that run in a direction.
+  refusing a site's point that's outside it, matching a keeper's name, and numbering the lines that
+  run in a direction.
 - Printing the result. Its fractions are put in lowest terms, as directions are, by the library's
   greatest common divisor, which is neither proved nor checked.
-- That a run finishes, and how soon. With six shares, a round field of 5,000 corners takes a few
-  seconds, and so does each direction whose fences cross 1,000 teeth. That time grows with the
-  square of the number of teeth, and with the square of the number of digits in a coordinate.
+- That a run finishes, and how soon. With six shares, a round field of 5,000 corners takes about a
+  second, and so does each direction whose fences cross 1,000 teeth. That time grows with the square
+  of the number of teeth, and with the square of the number of digits in a coordinate. Ten sites and
+  ten directions on fifty corners take about a second, or three if every fence crosses every tooth
+  of a comb.
 
-On random fields, the tests compare the counts, the winner and its measurements with two models:
+On random fields, with and without sites, the tests compare the counts, the winner and its
+measurements with two models:
 - One works in floating point on small, jagged fields, where corners and edges often lie on a fence.
 - The other is exact, on fields up to ten million units wide and a billion from the origin, in
   directions such as `13 180`. Only an irrational frontage is rounded, to twenty places.
 
 They also run the whole command on such fields, read the fences back from what it prints, and have
-the exact model measure the land between them. Every printed number has to agree.
+the exact model measure the land between them. Every printed number has to agree, and each site
+has to lie in the plot of the grower printed for it.
