@@ -107,7 +107,6 @@ fn Search.try_orders(edit self, start: [Int], edit contest: Contest) {
     return
   }
 
-  proof no_share_yet(request, ground, start, before)
   for share in 0..count {
     // Every order that goes on with an earlier share has been tried, and no other.
     invariant covers_shares(request, ground, start, share, before, contest.tried)

@@ -162,6 +162,8 @@ fn Sweep.first_position_with(self, area: Fraction) -> Integer {
     invariant short.value() <= enough.value()
     invariant short == @first
       or (@area_behind(short) returns _ and not at_most(area, @area_behind(short)))
+
+    // There's too little land behind `short`, and enough behind `enough`.
     invariant enough == @last
       or (@area_behind(enough) returns _ and at_most(area, @area_behind(enough)))
 

@@ -158,11 +158,6 @@ proof fn a_whole_order_covers_itself(
   claim covers_orders(request, ground, order, before, now)
 }
 
-proof fn no_share_yet(request: Request, ground: Ground, start: [Int], tried: [Division]) {
-  require start.size < request.shares.size
-  claim covers_shares(request, ground, start, 0, tried, tried)
-}
-
 proof fn one_more_share(
   request: Request,
   ground: Ground,
