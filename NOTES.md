@@ -1,16 +1,19 @@
 # Notes
 
 ## Open questions about the spec
-- Should a building be refused if its corners are all in the field, but a wall between two of them
-  passes outside, as across a notch? The ticket only refuses a point outside the field, so such a
-  site is accepted, and all of it that's in the field goes to one grower.
+- With `--decimal`, may the areas on the deeds add up to more or less than the field? Rounding each
+  to the nearest hundredth, as the ticket says, does that on about a quarter of fields: 0.875 and
+  1.125 become 0.88 and 1.13 of a field of 2.00. The ticket doesn't lift rule 1, so on just those
+  fields as few areas as will do are rounded the other way, each still less than 0.01 from exact.
 
 ## Rules that must always hold
-1. No land is lost or counted twice: the growers' areas add up exactly to the field's.
+1. No land is lost or counted twice: the growers' areas add up exactly to the field's, and so do the
+   areas that are printed, with or without `--decimal`.
 2. My share is one piece of land. Two parts that only meet at a point are two pieces.
 3. My share has the required road frontage.
 4. The fences are parallel, run in a direction that we listed, and stand on whole-number positions.
 5. The area and the surplus or shortage printed for me are exactly what the printed fences give me.
+   With `--decimal`, they and every other figure are less than 0.01 from the exact ones.
 6. No valid division that was tried has a smaller worst shortage than the one printed, and we're
    only told that there's none if every one that was tried was rejected.
 7. Of the valid divisions tried that equal its worst shortage, none does better at the first place
@@ -22,6 +25,7 @@
    and no fence comes nearer than the clearance.
 10. Without sites, every order of the shares is tried with each fence at every whole position up to
     one step from its exact place, and nothing else is.
+11. `--decimal` never changes which division wins, or who gets a site.
 
 ## Other rules
 - Of divisions whose shortages are the same all the way down, the direction listed first wins.
@@ -50,6 +54,9 @@
 - Growers need different names. Case, the kind of space between words and invisible characters
   don't count. A name can't be blank or have control characters.
 - Corners' names are single words, in which case matters.
-- A number that two decimal places can't hold is printed as a fraction, and then rounded after `≈`.
-  An irrational frontage is only printed rounded, but it's compared with the requirement exactly.
+- Without `--decimal`, a number that two decimal places can't hold is printed as a fraction, and
+  then rounded after `≈`. An irrational frontage is only printed rounded, but it's compared with the
+  requirement exactly.
+- With `--decimal`, the areas that are rounded the other way are those nearest to halfway, and of
+  two that are equally near, the one higher in the table.
 - When no division is valid, that and the counts go to standard output.
