@@ -88,6 +88,9 @@ After the fences, it says who gets each site:
 
 Shortages are still counted from the agreed areas, so a site can leave a grower well short.
 
+Only a site's listed points have to be in the field, so a building's wall may pass outside it, as
+across a notch. All of the site that's in the field goes to one grower.
+
 ## What it tries
 
 For each direction and each order of the shares, it finds where each fence would have to stand for

@@ -74,6 +74,32 @@ test "a site on the boundary goes to the plot that it borders, however wide the 
   })
 }
 
+test "a building whose wall crosses a notch is accepted, and goes whole to one grower"
+    with scenarios {
+  // The wall from (30, 55) to (10, 35) passes outside the corner E. With no barn, the fence would
+  // stand at x = 43.
+  field = """
+    corner A 0 0
+    corner B 80 0
+    corner C 80 60
+    corner D 20 60
+    corner E 20 40
+    corner F 0 40
+    road A B
+    direction 0 1
+    share 1/2 Ann
+    share 1/2 Bo
+    site barn 10 35 50 35 30 55
+    """
+
+  with_tool(() => {
+    ran = run_command("", input: field)
+    expect ran.exit_code == 0
+    expect ran.stdout.contains("on the line x = 51\n  between Ann to the west and Bo to the east\n")
+    expect ran.stdout.contains("\nSite barn goes to Ann\n")
+  })
+}
+
 test "a single share needs no fence" with scenarios {
   expected = """
     Field area: 9
