@@ -6,6 +6,7 @@ import ./direction { Direction, Spot }
 import ./division { Division, Plot, Rejection }
 import ./fraction { Fraction }
 import ./length { Length }
+import ./rounding
 import ./sites { Site }
 
 pub fn describe(division: Division, field_area: Fraction, sites: [Site]) -> Text {
@@ -99,20 +100,18 @@ fn spot(place: Spot) -> Text { "({number(place.x)}, {number(place.y)})" }
 // Writes a decimal if two places are enough, and otherwise a fraction with the nearest such
 // decimal.
 fn number(value: Fraction) -> Text {
-  size = if value.sign() < 0 { value.neg() } else { value }
-  hundredths = size.mul(Fraction.of(100)).add(Fraction.of(1, 2)).floor()
-  sign = if value.sign() < 0 and not hundredths.is_zero() { "-" } else { "" }
-  rounded = sign + decimal(hundredths)
-  is_exact = Fraction.whole(hundredths).equals(size.mul(Fraction.of(100)))
-  if is_exact { rounded.without_trailing_zeros() } else { "{value} ≈ {rounded}" }
+  rounded = rounding.hundredths(value)
+  is_exact = Fraction.whole(rounded).equals(value.mul(Fraction.of(100)))
+  if is_exact { decimal(rounded).without_trailing_zeros() } else { "{value} ≈ {decimal(rounded)}" }
 }
 
 fn length_text(length: Length) -> Text {
   if length.exact() is some(value) { return number(value) }
-  "≈ {decimal(length.floor_times(Integer.from_int(200)).add_int(1).shr(1))}"
+  "≈ {decimal(rounding.hundredths_of_length(length))}"
 }
 
 fn decimal(hundredths: Integer) -> Text {
-  digits = "{hundredths}".pad_start(3, '0')
-  "{digits[..digits.size - 2]}.{digits[digits.size - 2..]}"
+  sign = if hundredths.sign() < 0 { "-" } else { "" }
+  digits = "{hundredths.abs()}".pad_start(3, '0')
+  "{sign}{digits[..digits.size - 2]}.{digits[digits.size - 2..]}"
 }
