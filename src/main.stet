@@ -16,7 +16,10 @@ import ./search
 //   site NAME X Y [X Y ...]  each well or building that the fences have to go round
 //   keep SITE GROWER         who must get a site (optional)
 //   clearance LENGTH         the least distance from a site to a fence (optional)
-data Options { file: cli.FileOrDash? }
+data Options {
+  file: cli.FileOrDash?,
+  decimal: Bool,  // print areas, frontages and fence ends to two places, in place of fractions
+}
 
 Options is cli.Cli { file as "FILE" }
 
@@ -51,8 +54,9 @@ fn main() -> u8 {
   request = input.parse(text) catch mistake { return complain(bad_input, "{mistake}") }
 
   contest = search.divide(request)
+  notation: report.Notation = if options.decimal { :decimal } else { :exact }
   (code, outcome) = match contest.winner {
-    some(best) => (u8(0), report.describe(best, request.field.area, request.sites.all))
+    some(best) => (u8(0), report.describe(best, request.field.area, request.sites.all, notation))
     none => (no_division, "No valid division was found.\n")
   }
 

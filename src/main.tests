@@ -1,5 +1,6 @@
 // These tests run the real main on a simulated machine.
 import server/scenarios { CommandResult, run_command, start_command, write_file }
+import ./decimal_cases { decimal_cases, first_case_in_full }
 import ./printout { check_printed_division, printed_count }
 import ./site_cases { site_cases }
 import ./surveys { Job, paddock }
@@ -151,6 +152,8 @@ test "input that can't be used exits with 2" with scenarios {
       "site NAME X Y [X Y ...]",
       "keep SITE GROWER",
       "clearance LENGTH",
+      "--decimal",
+      "to two places",
     ] {
       expect help.contains(line)
     }
@@ -179,10 +182,54 @@ test "so does a site outside the field, or a keeper who has no share" with scena
   })
 }
 
+test "--decimal prints plain decimals, for a file or for standard input" with scenarios {
+  with_tool(() => {
+    for case in decimal_cases {
+      expected = CommandResult { exit_code: case.exit_code, stdout: case.output }
+      write_file("field.txt", case.input)
+      expect run_command("--decimal", input: case.input) == expected
+      expect run_command("--decimal field.txt") == expected
+      expect run_command("field.txt --decimal") == expected
+    }
+
+    expect run_command("", input: decimal_cases[0].input)
+      == CommandResult { stdout: first_case_in_full }
+  })
+}
+
+test "with it, the areas add up to the field's even if their nearest hundredths don't"
+    with scenarios {
+  // The areas are exactly 0.875 and 1.125.
+  field = "corner A 0 0\ncorner B 4 0\ncorner C 0 1\nroad A B\ndirection 0 1\n"
+  expected = """
+    Field area: 2.00
+
+    Grower  Share  Agreed area  Area  Surplus or shortage  Road frontage
+    Ann     7/16   0.88         0.87  none                 1.00
+    Bo      9/16   1.13         1.13  none                 3.00
+
+    """
+
+  with_tool(() => {
+    expect run_command("--decimal", input: "{field}share 7/16 Ann\nshare 9/16 Bo").stdout
+      .starts_with(expected)
+  })
+}
+
+test "it changes no refusal" with scenarios {
+  with_tool(() => {
+    for arguments in ["", "binary", "missing", "meadow.txt meadow.txt"] {
+      ran = run_command("--decimal {arguments}".trim(), input: "road A")
+      expect ran.exit_code == 2 and ran == run_command(arguments, input: "road A")
+    }
+  })
+}
+
 test "lost output exits with 3, whatever it was going to say" with scenarios {
   with_tool(() => {
     write_file("landlocked.txt", "{triangle}direction 1 0\nshare 1/2 Ann\nshare 1/2 Bo")
-    process = start_command(each("meadow.txt", "landlocked.txt", "--help", "-h"))
+    process =
+      start_command(each("meadow.txt", "--decimal meadow.txt", "landlocked.txt", "--help", "-h"))
     process.close_output()
     expect process.wait_for_exit(1m) == 3
   })

@@ -9,25 +9,34 @@ import ./length { Length }
 import ./rounding
 import ./sites { Site }
 
-pub fn describe(division: Division, field_area: Fraction, sites: [Site]) -> Text {
+// How measurements are written: in full, or rounded to two places.
+pub type Notation = exact | decimal
+
+pub fn describe(
+  division: Division,
+  field_area: Fraction,
+  sites: [Site],
+  notation: Notation,
+) -> Text {
   var rows: List<List<Text>> = [
     ["Grower", "Share", "Agreed area", "Area", "Surplus or shortage", "Road frontage"],
   ]
 
-  for plot in division.plots {
+  areas = area_column(division.plots.map(plot => plot.area), notation)
+  for at, plot in division.plots {
     rows.push([
       plot.share.grower,
       "{plot.share.part}",
-      number(plot.agreed),
-      number(plot.area),
-      balance(plot.shortage),
-      length_text(plot.frontage),
+      figure(plot.agreed, notation),
+      areas[at],
+      balance(plot.shortage, notation),
+      length_text(plot.frontage, notation),
     ])
   }
 
-  var text = "Field area: {number(field_area)}\n\n{unicode.format_table(rows, [])}\n"
+  var text = "Field area: {figure(field_area, notation)}\n\n{unicode.format_table(rows, [])}\n"
   for at in 1..division.plots.size {
-    text.add("Fence {at}, {fence(division.plots[at - 1], division.plots[at])}\n\n")
+    text.add("Fence {at}, {fence(division.plots[at - 1], division.plots[at], notation)}\n\n")
   }
 
   for site in sites {
@@ -35,7 +44,7 @@ pub fn describe(division: Division, field_area: Fraction, sites: [Site]) -> Text
   }
 
   if not sites.is_empty() { text.add("\n") }
-  text + "Worst shortage: {number(division.worst_shortage())}\n"
+  text + "Worst shortage: {figure(division.worst_shortage(), notation)}\n"
 }
 
 // Says how many divisions were tried, and what became of them.
@@ -59,19 +68,27 @@ table explanation(reason: Rejection) -> Str {
   :no_room   => "the sites leave no room for a fence"
 }
 
-fn balance(shortage: Fraction) -> Text {
-  if shortage.sign() > 0 { return "shortage {number(shortage)}" }
-  if shortage.sign() < 0 { return "surplus {number(shortage.neg())}" }
+// The areas go on the deeds, so even when they're rounded they have to add up to the field's.
+fn area_column(areas: [Fraction], notation: Notation) -> List<Text> {
+  match notation {
+    :exact => areas.map(area => number(area))
+    :decimal => rounding.hundredths_of_parts(areas).map(area => decimal(area))
+  }
+}
+
+fn balance(shortage: Fraction, notation: Notation) -> Text {
+  if shortage.sign() > 0 { return "shortage {figure(shortage, notation)}" }
+  if shortage.sign() < 0 { return "surplus {figure(shortage.neg(), notation)}" }
   "none"
 }
 
-fn fence(behind: Plot, ahead: Plot) -> Text {
+fn fence(behind: Plot, ahead: Plot, notation: Notation) -> Text {
   line = behind.to
   [stretch] = line.stretches else panic("a valid division's fences each have one stretch")
   (back, front) = sides(line.direction)
   "on the line {position_formula(line.direction)} = {line.position}\n"
     + "  between {behind.share.grower} to the {back} and {ahead.share.grower} to the {front}\n"
-    + "  from {spot(stretch.from)} to {spot(stretch.to)}"
+    + "  from {spot(stretch.from, notation)} to {spot(stretch.to, notation)}"
 }
 
 // The compass points behind and ahead of a fence, where x is east and y is north.
@@ -95,7 +112,16 @@ fn coefficient(factor: Integer) -> Text {
   if factor.to_int() == 1 { "" } else { "{factor}" }
 }
 
-fn spot(place: Spot) -> Text { "({number(place.x)}, {number(place.y)})" }
+fn spot(place: Spot, notation: Notation) -> Text {
+  "({figure(place.x, notation)}, {figure(place.y, notation)})"
+}
+
+fn figure(value: Fraction, notation: Notation) -> Text {
+  match notation {
+    :exact => number(value)
+    :decimal => decimal(rounding.hundredths(value))
+  }
+}
 
 // Writes a decimal if two places are enough, and otherwise a fraction with the nearest such
 // decimal.
@@ -105,9 +131,10 @@ fn number(value: Fraction) -> Text {
   if is_exact { decimal(rounded).without_trailing_zeros() } else { "{value} ≈ {decimal(rounded)}" }
 }
 
-fn length_text(length: Length) -> Text {
-  if length.exact() is some(value) { return number(value) }
-  "≈ {decimal(rounding.hundredths_of_length(length))}"
+fn length_text(length: Length, notation: Notation) -> Text {
+  if length.exact() is some(value) { return figure(value, notation) }
+  rounded = decimal(rounding.hundredths_of_length(length))
+  if notation is :exact { "≈ {rounded}" } else { rounded }
 }
 
 fn decimal(hundredths: Integer) -> Text {

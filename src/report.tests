@@ -29,6 +29,19 @@ test "a number reads back as the same value" (top: u32, bottom: u8) {
   expect Fraction.parse(number(value).cut(' ').0) is some(back) and back.equals(value)
 }
 
+test "a plain decimal has two places, and no minus if it rounds to zero" {
+  for (top, bottom, expected) in [
+    (0, 1, "0.00"),
+    (7200, 1, "7200.00"),
+    (-5, 2, "-2.50"),
+    (-1, 200, "-0.01"),
+    (-1, 201, "0.00"),
+    (1999, 200, "10.00"),
+  ] {
+    expect figure(Fraction.of(top, bottom), :decimal) == expected
+  }
+}
+
 test "each kind of direction has its formula and its sides" {
   for (x, y, formula, back, front) in [
     (0, 1, "x", "west", "east"),
@@ -43,7 +56,7 @@ test "each kind of direction has its formula and its sides" {
 
 test "a division with a slanting fence" {
   field = field_of(triangle, [0, 1])
-  expect describe(division_of(field, direction_of(1, 1), [-3, 1, 6]), field.area, []) == """
+  expect describe(division_of(field, direction_of(1, 1), [-3, 1, 6]), field.area, [], :exact) == """
     Field area: 9
 
     Grower  Share  Agreed area  Area         Surplus or shortage  Road frontage
