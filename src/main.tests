@@ -1,7 +1,7 @@
 // These tests run the real main on a simulated machine.
 import server/scenarios { CommandResult, run_command, start_command, write_file }
 import ./decimal_cases { decimal_cases, first_case_in_full }
-import ./printout { check_printed_division, printed_count }
+import ./printout { check_printed_decimals, check_printed_division, printed_count }
 import ./site_cases { site_cases }
 import ./surveys { Job, paddock }
 import ./tie_cases { tie_cases }
@@ -285,5 +285,35 @@ test "and for fields with sites, many of which move a fence or leave it no room"
     }
 
     expect moved > 15 and cramped > 10
+  })
+}
+
+// Runs the command with and without `--decimal`. Returns whether an area had to be rounded the
+// other way.
+fn check_decimals(job: Job) -> Bool {
+  in_full = run_command("", input: job.input())
+  ran = run_command("--decimal", input: job.input())
+  if in_full.exit_code != 0 {
+    expect ran == in_full
+    return false
+  }
+
+  expect ran.exit_code == 0 and ran.stderr == ""
+  _ = check_printed_division(job, in_full.stdout)
+  check_printed_decimals(in_full.stdout, ran.stdout)
+}
+
+test "--decimal only rounds the figures, on any surveyed field" (seed: u64) with scenarios {
+  set_time_limit(120s)
+  with_tool(() => {
+    _ = check_decimals(Job.random_with_sites(seed, 1 + Int(seed % 4)))
+  })
+}
+
+test "and on fields where many areas have to be rounded the other way" with scenarios {
+  set_time_limit(120s)
+  with_tool(() => {
+    moved = List.filled_by(30, at => check_decimals(paddock([1 + at, 7, 5, 2 + at % 3])))
+    expect 5 < moved.count(was_moved => was_moved) < 25
   })
 }

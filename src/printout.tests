@@ -85,9 +85,12 @@ type Row {
   road: Text,
 }
 
+fn cells_of(line: Str) -> List<Str> {
+  line.split_text("  ").map(cell => cell.trim()).filter(cell => not cell.is_empty())
+}
+
 fn Row.read(line: Str) -> Row {
-  cells = line.split_text("  ").map(cell => cell.trim()).filter(cell => not cell.is_empty())
-  [grower, part, agreed, area, balance, road] = cells else panic("a row has six cells")
+  [grower, part, agreed, area, balance, road] = cells_of(line) else panic("a row has six cells")
   Row {
     grower,
     part: exact(part),
@@ -164,6 +167,55 @@ pub fn check_printed_division(job: Job, output: Str) -> Layout {
   expect rows.any(row => row.surplus.equals(worst))
   expect rows.all(row => not row.surplus.is_below(worst))
   Layout { normal: survey.normal, order: rows.map(row => row.share()), lines }
+}
+
+// Turns "2.5" into "2.50", and "2/3 ≈ 0.67" or "≈ 0.67" into "0.67".
+fn two_places(figure: Str) -> Text {
+  if figure.cut_text("≈ ").1 is some(rounded) { return rounded }
+  (units, places) = figure.cut('.')
+  "{units}.{(places else "").pad_end(2, '0')}"
+}
+
+// What `--decimal` should make of a line that isn't in the table.
+fn in_decimals(line: Str) -> Text {
+  if line.cut_text(": ") is (label, some(figure)) { return "{label}: {two_places(figure)}" }
+  if not line.starts_with("  from (") { return line }
+  ends = [between(line, "from (", ")"), between(line, "to (", ")")].map(
+    end => end.split_text(", ").map(figure => two_places(figure)).join(", ")
+  )
+  "  from ({ends[0]}) to ({ends[1]})"
+}
+
+// Holds what `--decimal` printed to the same report in full. Returns whether the areas' nearest
+// hundredths miss the field's area, so that some of them had to be rounded the other way.
+pub fn check_printed_decimals(in_full: Str, output: Str) -> Bool {
+  (sources, lines) = (in_full.lines(), output.lines())
+  table_end = 2 + in_full.split_text("\n\n").list()[1].lines().size
+  expect lines.size == sources.size and cells_of(lines[2]) == cells_of(sources[2])
+  for at, line in lines {
+    if at < 2 or at >= table_end { expect line == in_decimals(sources[at]) }
+  }
+
+  var areas = List<Text>(), nearest = List<Text>()
+  for at in 3..table_end {
+    (source, row) = (cells_of(sources[at]), cells_of(lines[at]))
+    (word, amount) = source[4].cut(' ')
+    balance = if amount is some(figure) { "{word} {two_places(figure)}" } else { "none" }
+    expect row.join("|")
+      == "{source[0]}|{source[1]}|{two_places(source[2])}|{row[3]}|{balance}|{two_places(source[5])}"
+
+    error = signed(row[3]).sub(exact(source[3]))
+    expect row[3].cut('.').1?.size == 2
+    expect Fraction.of(-1, 100).is_below(error) and error.is_below(Fraction.of(1, 100))
+    areas.push(row[3])
+    nearest.push(two_places(source[3]))
+  }
+
+  field_area = exact(between(in_full, "Field area: ", "\n"))
+  expect total(areas.map(area => signed(area))).equals(field_area)
+  nearest_add_up = total(nearest.map(area => signed(area))).equals(field_area)
+  expect (areas == nearest) == nearest_add_up
+  not nearest_add_up
 }
 
 // The number of divisions on the line of the tally that ends with `ending`, if there's such a line.

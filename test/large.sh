@@ -15,6 +15,22 @@ divide() {
   [ "$code" -eq "$2" ]
 }
 
+# After `divide`, expects --decimal to print the same fences, sites and counts for the file $1, and
+# areas that add up to the field's. The sum is taken of their last ten digits, which awk can hold.
+round_off() {
+  "$PROGRAM" --decimal "$1" > decimals
+  unrounded='^(Fence|  between|Site|Tried|  [0-9])'
+  [ "$(grep -E "$unrounded" decimals)" = "$(grep -E "$unrounded" out)" ]
+  [ "$(grep -c '≈' decimals)" -eq 0 ]
+  awk 'function last_digits(figure) {
+    sub(/\./, "", figure)
+    return length(figure) > 10 ? substr(figure, length(figure) - 9) : figure
+  }
+  /^Field area/ { field = last_digits($3) + 0 }
+  /^G[1-6] / { sum += last_digits($4); rows++ }
+  END { exit !(rows == 6 && sum % 1e10 == field) }' decimals
+}
+
 # A round field with 5,000 corners, a road all the way round and four directions.
 awk 'BEGIN {
   n = 5000
@@ -27,6 +43,7 @@ awk 'BEGIN {
 shares >> round
 divide round 0
 [ "$(grep -c '^Fence' out)" -eq 5 ]
+round_off round
 
 # A saw with 1,000 teeth of different lengths, which every fence crosses.
 awk 'BEGIN {
@@ -51,6 +68,8 @@ shares >> vast
 divide vast 0
 grep -q "^Fence 5, on the line x = 15$zeros\$" out
 grep -q '^Worst shortage: 0$' out
+round_off vast
+grep -q "^Field area: 21$zeros$zeros\.00\$" decimals
 
 # A square in six equal shares, where every order ties and half of the fences can't be exact.
 cat > ties <<END
@@ -89,3 +108,4 @@ awk 'BEGIN {
 shares >> farmyard
 divide farmyard 0
 [ "$(grep -c '^Site s[0-9] goes to G[1-6]$' out)" -eq 10 ]
+round_off farmyard
