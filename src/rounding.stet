@@ -1,7 +1,9 @@
 // Rounds exact figures to whole hundredths.
 import big { Integer }
-import ./fraction { Fraction, total }
+import ./fraction { Fraction, add_up_to, at_most, at_most_is_transitive, sum_of, total }
 import ./length { Length }
+
+part proofs/rounding
 
 // `rounded` is the nearest number of hundredths to `top / bottom`, with a half going away from
 // zero.
@@ -26,17 +28,55 @@ pub fn hundredths_of_length(length: Length) -> Integer {
   length.floor_times(Integer.from_int(200)).add_int(1).shr(1)
 }
 
+// `rounded` hundredths are less than one hundredth from `value`.
+spec fn is_close(rounded: Int, value: Fraction) -> Bool {
+  (rounded - 1) * value.bottom() < 100 * value.top() < (rounded + 1) * value.bottom()
+}
+
+spec fn sum(numbers: [Integer]) -> Int { numbers.sum(number => number.value()) }
+
 // Rounds the parts of a whole so that they still add up to it. Each goes to its nearest hundredth,
 // and if those come to too much or too little, the ones nearest to halfway go the other way.
 pub fn hundredths_of_parts(parts: [Fraction]) -> List<Integer> {
-  var rounded = parts.map(part => hundredths(part)), excess = hundredths(total(parts)).neg()
-  for each in rounded { excess = excess.add(each) }
+  claim result.size == parts.size
+  claim every at, part in parts { is_close(result[at].value(), part) }
+
+  // Nothing is lost or counted twice.
+  claim every whole: Fraction {
+    if add_up_to(parts, whole) { is_nearest(sum(result), whole.top(), whole.bottom()) }
+  }
+
+  // No part is moved unless one has to be.
+  spec nearest = parts.map(part => hundredths(part))
+  claim if sum(nearest) == sum(result) { result == nearest }
+
+  all = total(parts)
+  target = hundredths(all)
+  var rounded = parts.map(part => hundredths(part)), excess = target.neg()
+  for at, each in rounded {
+    invariant excess.value() == sum(rounded[..at]) - target.value()
+
+    excess = excess.add(each)
+  }
 
   while not excess.is_zero() {
+    invariant rounded.size == parts.size and excess.value() == sum(rounded) - target.value()
+    invariant every i, part in parts { is_close(rounded[i].value(), part) }
+    invariant if sum(nearest) == target.value() { rounded == nearest }
+
     step = excess.sign()
-    at = first_largest(List.filled_by(parts.size, i => overshoot(rounded[i], parts[i], step)))
+    errors = List.filled_by(parts.size, i => overshoot(rounded[i], parts[i], step))
+    proof one_overshoots(rounded, parts, all, target.value(), step)
+    at = first_largest(errors)
+    prove errors[at].top() > 0
     rounded[at] = rounded[at].sub_int(step)
     excess = excess.sub_int(step)
+  }
+
+  prove every whole: Fraction {
+    if add_up_to(parts, whole) { is_nearest(target.value(), whole.top(), whole.bottom()) }
+  } by {
+    totals_round_alike(parts, all, whole, target.value())
   }
 
   rounded
@@ -44,13 +84,26 @@ pub fn hundredths_of_parts(parts: [Fraction]) -> List<Integer> {
 
 // How many hundredths `rounded` is above `value`, or below it if `side` is -1.
 fn overshoot(rounded: Integer, value: Fraction, side: Int) -> Fraction {
+  claim (result.top() > 0) == overshoots(rounded.value(), value.top(), value.bottom(), side)
+
   error = Fraction.whole(rounded).sub(value.mul(Fraction.of(100)))
   if side < 0 { error.neg() } else { error }
 }
 
 fn first_largest(values: [Fraction]) -> Size {
+  require not values.is_empty()
+  claim result < values.size and every value in values { at_most(value, values[result]) }
+
   var largest = 0
   for at in 1..values.size {
+    invariant 0 <= largest < at and every i in 0..at { at_most(values[i], values[largest]) }
+
+    prove every i in 0..at {
+      if at_most(values[largest], values[at]) { at_most(values[i], values[at]) }
+    } by {
+      at_most_is_transitive(values[i], values[largest], values[at])
+    }
+
     if values[largest].is_below(values[at]) { largest = at }
   }
 
