@@ -1,6 +1,6 @@
 // Rounds exact figures to whole hundredths.
 import big { Integer }
-import ./fraction { Fraction, add_up_to, at_most, at_most_is_transitive, sum_of, total }
+import ./fraction { Fraction, add_up_to, at_most, sum_of, total }
 import ./length { Length }
 
 part proofs/rounding
@@ -75,8 +75,6 @@ pub fn hundredths_of_parts(parts: [Fraction]) -> List<Integer> {
 
   prove every whole: Fraction {
     if add_up_to(parts, whole) { is_nearest(target.value(), whole.top(), whole.bottom()) }
-  } by {
-    totals_round_alike(parts, all, whole, target.value())
   }
 
   rounded
@@ -96,14 +94,6 @@ fn first_largest(values: [Fraction]) -> Size {
 
   var largest = 0
   for at in 1..values.size {
-    invariant 0 <= largest < at and every i in 0..at { at_most(values[i], values[largest]) }
-
-    prove every i in 0..at {
-      if at_most(values[largest], values[at]) { at_most(values[i], values[at]) }
-    } by {
-      at_most_is_transitive(values[i], values[largest], values[at])
-    }
-
     if values[largest].is_below(values[at]) { largest = at }
   }
 

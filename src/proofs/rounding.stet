@@ -19,7 +19,6 @@ proof fn no_total_overshoots_alone(rounded: [Integer], parts: [Fraction], side: 
     last = parts.size - 1
     no_total_overshoots_alone(rounded[..last], parts[..last], side)
     earlier = sum_of(parts[..last])
-    prove sum(rounded) == sum(rounded[..last]) + rounded[last].value()
     nor_does_a_pair(
       sum(rounded[..last]),
       earlier.top,
@@ -61,16 +60,6 @@ proof fn the_same_value_rounds_alike(
   claim is_nearest(rounded, other_top, other_bottom)
 }
 
-proof fn totals_round_alike(parts: [Fraction], one: Fraction, other: Fraction, rounded: Int) {
-  require add_up_to(parts, one) and add_up_to(parts, other)
-  require is_nearest(rounded, one.top(), one.bottom())
-  claim is_nearest(rounded, other.top(), other.bottom())
-
-  all = sum_of(parts)
-  the_same_value_rounds_alike(rounded, one.top(), one.bottom(), all.top, all.bottom)
-  the_same_value_rounds_alike(rounded, all.top, all.bottom, other.top(), other.bottom())
-}
-
 proof fn one_overshoots(
   rounded: [Integer],
   parts: [Fraction],
@@ -87,7 +76,6 @@ proof fn one_overshoots(
 
   all = sum_of(parts)
   the_same_value_rounds_alike(target, whole.top(), whole.bottom(), all.top, all.bottom)
-  prove overshoots(sum(rounded), all.top, all.bottom, side)
   if every at, part in parts {
     not overshoots(rounded[at].value(), part.top(), part.bottom(), side)
   } {
