@@ -54,6 +54,31 @@ and it prints:
 It exits with 0 if it found a valid division, 1 if it found none, 2 if the input can't be used, and
 3 if the output couldn't be written.
 
+## Plain decimals for the deeds
+
+    tmp/main --decimal examples/meadow.txt
+
+With `--decimal`, for a file or for standard input, it prints the same report with no `≈`, and with
+every area, surplus, shortage, frontage and fence end to exactly two places:
+
+    Field area: 7250.00
+
+    Grower  Share  Agreed area  Area     Surplus or shortage  Road frontage
+    Ann     1/2    3625.00      3619.71  shortage 5.29        59.00
+    Bo      1/3    2416.67      2420.29  surplus 3.63         47.00
+    Cy      1/6    1208.33      1210.00  surplus 1.67         84.71
+
+The shares stay fractions, and the fences' lines and the counts stay whole numbers. The option never
+changes which division wins, or who gets a site. For each figure in full, leave it off.
+
+- Figures are rounded to the nearest hundredth, and a half away from zero. There's no `-0.00`.
+- The growers' areas always add up to the field's. If their nearest hundredths wouldn't, the ones
+  nearest to halfway are rounded the other way, so 0.875 and 1.125 of a field of 2 become 0.87 and
+  1.13. Every figure is still less than 0.01 from the exact one.
+- The other figures are each rounded alone. So the agreed areas may not quite add up, and an area
+  may be 0.01 from what its agreed area and its surplus or shortage make, even beside `none`.
+- Only an exact share says `none`. A nearly exact one says `shortage 0.00` or `surplus 0.00`.
+
 ## The input
 
 | Line | What it gives |
@@ -141,10 +166,11 @@ amounts.
 
 ## What's proved, checked and tested
 
-The proofs run from the request, once it has been read, to the winner, before it's printed. They
-cover every run that finishes, and don't show that it will. src/candidates.stet and src/steps.stet
-say which divisions have to be tried, src/fairness.stet and src/precedence.stet how two are
-compared, and src/promises.stet what the winner has to be.
+The proofs run from the request, once it has been read, to the winner and the rounding of its
+figures, before they're printed. They cover every run that finishes, and don't show that it will.
+src/candidates.stet and src/steps.stet say which divisions have to be tried, src/fairness.stet and
+src/precedence.stet how two are compared, src/promises.stet what the winner has to be, and
+src/rounding.stet how its figures are rounded.
 
 **Proved**
 - For every listed direction and every order of the shares, the search tries each division that the
@@ -178,6 +204,11 @@ compared, and src/promises.stet what the winner has to be.
   first. Within one direction it's settled by the first plot that differs, going across the field:
   the share listed first, and then the lower position.
 - Listing the directions in another order changes neither whether there's a winner nor its amounts.
+- A figure that's rounded alone goes to the nearest hundredth, and a half away from zero. That holds
+  even for a frontage that's a sum of square roots.
+- Areas that are rounded together, as for `--decimal`, are each less than 0.01 from the exact one,
+  and add up to their exact total's nearest hundredth. If their own nearest hundredths do that,
+  those are what's used.
 
 **Checked on every run**
 - The agreed fractions add up to exactly 1, no grower or direction comes twice, each keeper has a
@@ -199,6 +230,8 @@ compared, and src/promises.stet what the winner has to be.
   run in a direction.
 - Printing the result. Its fractions are put in lowest terms, as directions are, by the library's
   greatest common divisor, which is neither proved nor checked.
+- That `--decimal` writes each rounded figure in its place and changes nothing else, such as the
+  winner or who gets a site. So is the choice of which areas are rounded the other way.
 - That a run finishes, and how soon. With six shares, a round field of 5,000 corners takes about a
   second, and so does each direction whose fences cross 1,000 teeth. That time grows with the square
   of the number of teeth, and with the square of the number of digits in a coordinate. Ten sites and
@@ -213,4 +246,5 @@ measurements with two models:
 
 They also run the whole command on such fields, read the fences back from what it prints, and have
 the exact model measure the land between them. Every printed number has to agree, and each site
-has to lie in the plot of the grower printed for it.
+has to lie in the plot of the grower printed for it. What `--decimal` prints is then compared with
+that report, figure by figure.
