@@ -166,49 +166,53 @@ amounts.
 
 ## What's proved, checked and tested
 
-The proofs run from the request, once it has been read, to the winner and the rounding of its
-figures, before they're printed. They cover every run that finishes, and don't show that it will.
-src/candidates.stet and src/steps.stet say which divisions have to be tried, src/fairness.stet and
-src/precedence.stet how two are compared, src/promises.stet what the winner has to be, and
-src/rounding.stet how its figures are rounded.
+The proofs begin once the input has been read, and end before the report is printed. They cover
+every run that finishes.
+
+They take the program's measurements of the land as given, and those are only tested. So it's proved
+that the winner is the fairest valid division tried, *as measured*. It's only tested that a share
+really is in one piece, and has the area and the road frontage that were measured for it.
 
 **Proved**
-- For every listed direction and every order of the shares, the search tries each division that the
-  three steps above lead to, once, and nothing else. That takes the aims as it works them out, and
-  its finding that they leave somebody no land. With sites, those two are only tested.
-- A position counts as barred just when it is, with the clearance compared exactly. A fence is tried
-  at all the unbarred positions around its aim, or if there are none, at the nearest on each side.
-- Without sites, nothing is pinned or given up. A fence's positions are the whole ones up to one
-  step from a place where the area measured behind it is exactly what was agreed for the shares on
-  that side, and every combination of them is tried.
-- In the winner, no fence's line touches a site's point or comes nearer than the clearance. All of a
-  site's points lie between the fences of the plot that's named for it, which is its keeper's if it
-  has one. That they're in the field is only tested.
-- In the winner, each share has exactly one plot, and each plot begins where the last one ends. The
-  fences stand on whole positions, and all run in the same one of the listed directions.
-- The winner's areas add up exactly to the field's area, as the shoelace formula gives it from the
-  boundary.
-- A share's area is exactly the difference between the areas measured behind its two fences. Its
-  agreed area is exactly its fraction of the field, and its surplus or shortage is exactly the
-  difference between the two.
-- A division is valid just when, by its measurements, each share has an area above zero, each fence
-  is at most one stretch, and each share's frontage is above zero and at least the required length.
-  That comparison is exact, even for a frontage that's a sum of square roots.
-- There's a winner just when one of the divisions tried is valid. The winner is valid, and no other
-  valid one has a smaller worst shortage. The count of valid divisions is right.
-- A division's list holds each grower's exact shortage once, from the worst down. No valid division
-  that was tried does better than the winner at the first place where their lists differ.
-- Nobody is needlessly short. If another valid division that was tried leaves fewer growers short by
-  some amount or more, then it leaves more of them short by a larger amount or more.
-- Where the lists are the same all the way down, the tie goes to the direction that was listed
-  first. Within one direction it's settled by the first plot that differs, going across the field:
-  the share listed first, and then the lower position.
+
+The winner:
+- Each share has exactly one plot, and each plot begins where the last one ends. The fences stand on
+  whole positions, and all run in one of the listed directions.
+- The growers' areas add up exactly to the area inside the boundary.
+- A share's area is exactly the difference between the areas measured up to its two fences. Its
+  agreed area is exactly its fraction of the field, and its surplus or shortage is the difference.
+- No fence's line touches a site's point or comes nearer than the clearance. All of a site's points
+  lie between the fences of the grower who gets it, who is its keeper if it has one.
+
+Choosing it, from the divisions that were tried:
+- A division is valid just when each share has some land, no fence is in separate stretches, and
+  each share has some frontage and at least the required length. Lengths are compared exactly.
+- There's a winner just when a division is valid. The winner is valid, and the count of valid
+  divisions is right.
+- No valid division has a smaller worst shortage, or beats the winner by the rules under "Which
+  division wins", including those for a full tie.
+- If another valid division leaves fewer growers short by some amount or more, it leaves more of
+  them short by a larger amount.
 - Listing the directions in another order changes neither whether there's a winner nor its amounts.
+
+Which divisions are tried:
+- Without sites, it tries every listed direction and every order of the shares, with every
+  combination of the whole positions up to one step from the fences' exact places.
+- With sites, it follows the three steps under "What it tries", for every direction and order. The
+  sums in step 1 are only tested: where the fences are aimed, and whether that leaves somebody no
+  land.
+- A position counts as barred just when it is, with the clearance compared exactly.
+- Each of those divisions is tried once, and no other is.
+
+Rounding:
 - A figure that's rounded alone goes to the nearest hundredth, and a half away from zero. That holds
-  even for a frontage that's a sum of square roots.
-- Areas that are rounded together, as for `--decimal`, are each less than 0.01 from the exact one,
-  and add up to their exact total's nearest hundredth. If their own nearest hundredths do that,
-  those are what's used.
+  even for the frontage on a slanting road.
+- With `--decimal`, the growers' rounded areas add up to the field's rounded area, and each is less
+  than 0.01 from the exact one. If their nearest hundredths add up, those are what's used.
+
+src/promises.stet says what the winner has to be, src/fairness.stet and src/precedence.stet how two
+divisions are compared, src/candidates.stet and src/steps.stet which have to be tried, and
+src/rounding.stet how figures are rounded.
 
 **Checked on every run**
 - The agreed fractions add up to exactly 1, no grower or direction comes twice, each keeper has a
@@ -216,18 +220,18 @@ src/rounding.stet how its figures are rounded.
 - Each square root that the big-number library works out, since the library doesn't prove those.
 
 **Only tested**
-- The measurements themselves: the area behind a fence that's partway across, its stretches and
-  ends, and how much road borders a plot. So is the step from "each fence is one stretch" to "each
-  share is one piece", and that the area only grows as a fence moves on, so that a fence has just
-  one exact place.
+- The measurements: the area up to a fence, the fence's stretches and ends, and how much road
+  borders a plot.
+- That every share is in one piece when no fence is in separate stretches.
+- That the area only grows as a fence moves on, so that a fence has just one exact place.
 - That the aims between two pins give the growers there the same shortage, and when that leaves
   somebody no land.
 - That listing the shares in another order changes none of the amounts. The winner is proved to be
   the fairest of those tried, but that the same divisions are tried in either order is only tested.
 - The counts of rejected divisions.
 - Reading the input: turning its corners and roads into a boundary, refusing one that meets itself,
-  refusing a site's point that's outside it, matching a keeper's name, and numbering the lines that
-  run in a direction.
+  refusing a site's point that's outside it, matching a keeper's name, and turning `direction X Y`
+  into numbered lines that run that way.
 - Printing the result. Its fractions are put in lowest terms, as directions are, by the library's
   greatest common divisor, which is neither proved nor checked.
 - That `--decimal` writes each rounded figure in its place and changes nothing else, such as the
