@@ -48,3 +48,59 @@ field:
 5. **A name on a deed can be cut short without warning.** `share 1/2 Farm #2` prints as "Farm", and
    `keep well Farm #3` gives the well to that grower. You settled that `#` begins a comment. Should
    one that's directly followed by a digit be refused?
+
+## 2027-01-07, a second review, of 3d78ea6
+
+**No bug found.**
+
+### What was tried
+- 2,000 random fields, aimed at the big-number library's unproved parts. Their coordinates and
+  shares lay around powers of two and ten, up to 617 digits, and their directions were ones with a
+  hard common factor to find, such as neighbouring Fibonacci numbers. 1,774 had a winner, 940 of
+  them with sites. A throwaway exact checker agreed with the printed areas, frontages, fence ends,
+  lowest terms and who gets each site. It didn't check who should win.
+- The same fields, described in other ways. Listing the corners backwards from another start, mixing
+  the lines, repeating a road and adding corners along the edges left the report the same. Moving
+  the field changed only the fences' coordinates. Without sites, turning or mirroring it changed no
+  amount or count.
+- Input that stalls for 70 s in a pipe, a named pipe or `<(…)`, and a reader of the output that
+  does. A terminal, non-blocking pipes, closed streams, a file size limit, 150 MB of comments, UTF-16
+  and odd file names.
+- Growers and keepers in Turkish, German, Persian, Hebrew and Japanese, sites whose names look
+  alike, signed zeros, and tiny and vast clearances.
+- Many sites, corners and directions together. With six shares, 3,000 wells in ten directions took
+  4 s, 100 wells in 180 directions 25 s, and 3,600 directions 28 s. See 11 for the slowest.
+
+### For the owner to decide
+These are numbered on from the first review's, which are still open. Unless one says otherwise, its
+corners are A, B, C and so on, and it has `road A B`, `direction 0 1`, `share 1/2 Ann` and
+`share 1/2 Bo`.
+
+6. **A narrow notch can give "No valid division was found" when one is three steps away.** Take
+   (0, 0), (100, 0), (100, 50), (54, 50), (47, 47), (53, 50) and (0, 50). It exits with 1, since a
+   share would be in pieces. A fence at x = 53 is valid, and leaves Bo 149.46 short. It finds that
+   one if you add `site s 48 10 52 10`, so adding a building can turn a refusal into a division.
+   Should a fence go round a notch as it goes round a site?
+7. **A share's frontage may be too narrow for a gate.** Take (0, 0), (52, 0), (100, 0), (100, 50),
+   (52, 50) and (0, 50), and add `road E F` and `frontage 4`. Bo's frontage is printed as 4, and is
+   two stretches of 2 on opposite sides of the field. With no `frontage` line, a sliver will do:
+   (0, 0), (50, 0), (100, 0), (100, 50) and (0, 50), with `direction 1 1000` alone, gives Bo 0.03
+   and exits with 0. Should the required length be in one stretch, and should it have to be given?
+8. **"One piece" may be two halves joined by a thread.** Take (0, 0), (200, 0), (200, 100),
+   (0, 100), (0, 51), (100, 50) and (0, 49), with `direction 1 100` alone. The fence passes 0.5 from
+   corner F, and that gap is the only way from Ann's northern half to the road. The report doesn't
+   mention it. Should there be a least width, or a warning?
+9. **A site that's far from a fence can still move it.** Take (0, 0), (100, 0), (100, 50), (20, 50),
+   (20, 150) and (0, 150). A fence from (30, 0) to (30, 50) is exact. Add `site well 19 140`,
+   `keep well Ann` and `clearance 20`, and it moves to x = 39 and leaves Bo 450 short of 3,500. The
+   well is over 90 from the exact fence, but 11 from its line, outside the field. Should the
+   clearance be measured to the fence itself?
+10. **Case does count for the Turkish ı.** NOTES.md says that it doesn't count in a grower's name,
+    and the program follows Unicode's default pairs. So `share 1/2 Işık` and `share 1/2 IŞIK` are
+    two growers, and `keep well IŞIK` is refused if only Işık has a share. With growers Sıla and
+    Sila, `keep well SILA` gives the well to Sila. Should NOTES.md name the exception?
+11. **Sites make a finely surveyed boundary about ten times slower.** Take a roundish field 400,000
+    across with a road all the way round, six unequal shares and ten directions. With 5,000 corners
+    it took 2 s and 63 MB, and ten scattered wells with `clearance 3000` made that 22 s and 450 MB.
+    With 20,000 corners and ten wells it took 98 s and 1.8 GB. README.md only times sites on fifty
+    corners. Will growers have boundaries as fine as that?
