@@ -209,6 +209,9 @@ pub const decimal_cases: List<Case> = [
         0 valid
         6 rejected because a share lacks road frontage
 
+      Not every position of the fences was tried, so this doesn't prove that there is none.
+      You could try other directions, or slightly different shares.
+
       """,
     exit_code: 1,
   },

@@ -34,6 +34,11 @@ const meadow_division = """
 
 const triangle = "corner A 0 0\ncorner B 6 0\ncorner C 0 3\nroad A B\n"
 
+// A field `width` by 50, with a road along its south edge and fences that run north.
+fn rectangle(width: Int) -> Text {
+  "corner A 0 0\ncorner B {width} 0\ncorner C {width} 50\ncorner D 0 50\nroad A B\ndirection 0 1\n"
+}
+
 fn with_tool(scene: fn()) {
   files: [(Str, [u8])] = [("meadow.txt", meadow), ("binary", [0xff])]
   scenarios.run(main, autostart: false, files: files, scene)
@@ -128,10 +133,55 @@ test "if no division is valid, it says why and exits with 1" with scenarios {
       2 rejected because a share gets no land
       2 rejected because a share lacks road frontage
 
+    Not every position of the fences was tried, so this doesn't prove that there is none.
+    You could try other directions, or slightly different shares.
+
     """
 
   with_tool(() => {
     expect run_command("", input: "{triangle}direction 1 0\nshare 1/2 Ann\nshare 1/2 Bo")
+      == CommandResult { exit_code: 1, stdout: expected }
+  })
+}
+
+const caveat = """
+
+  Not every position of the fences was tried, so this doesn't prove that there is none.
+  You could try other directions, or slightly different shares.
+
+  """
+
+test "with two or more shares, it owns up that a valid division may not have been tried"
+    with scenarios {
+  (lines, reason) = each(
+    // A fence at x = 88 is valid.
+    ("share 9/10 Ann\nshare 1/10 Bo\nfrontage 12\n", "lacks road frontage"),
+    // So are fences at x = 63 and 99.
+    (
+      "share 1/2 Ann\nshare 9/20 Bo\nshare 1/20 Cy\n"
+        + "site pump 1 10\nsite well 62 10\nkeep pump Ann\nkeep well Ann\n",
+      "gets no land",
+    ),
+  )
+
+  counts = "Tried 6 divisions:\n  0 valid\n  6 rejected because a share {reason}\n"
+  with_tool(() => {
+    expect run_command(each("", "--decimal"), input: rectangle(100) + lines)
+      == CommandResult { exit_code: 1, stdout: "No valid division was found.\n{counts}{caveat}" }
+  })
+}
+
+test "one share has no fence, so its refusal is final" with scenarios {
+  expected = """
+    No valid division was found.
+    Tried 1 division:
+      0 valid
+      1 rejected because a share lacks road frontage
+
+    """
+
+  with_tool(() => {
+    expect run_command(each("", "--decimal"), input: "{rectangle(100)}share 1 Ann\nfrontage 120\n")
       == CommandResult { exit_code: 1, stdout: expected }
   })
 }

@@ -231,6 +231,9 @@ pub const site_cases: List<Case> = [
         0 valid
         2 rejected because the sites leave no room for a fence
 
+      Not every position of the fences was tried, so this doesn't prove that there is none.
+      You could try other directions, or slightly different shares.
+
       """,
     exit_code: 1,
   },
