@@ -1,4 +1,5 @@
 // These tests run the real main on a simulated machine.
+import random
 import server/scenarios { CommandResult, run_command, start_command, write_file }
 import ./decimal_cases { decimal_cases, first_case_in_full }
 import ./printout { check_printed_decimals, check_printed_division, printed_count }
@@ -186,6 +187,25 @@ test "one share has no fence, so its refusal is final" with scenarios {
   })
 }
 
+// This doesn't look at which divisions are tried. A rectangle has a valid one just when its road is
+// long enough to give every share the frontage.
+test "a refusal never sounds final while there's a valid division" (seed: u64) with scenarios {
+  var rng = random.new(seed)
+  weights = List.filled_by(1 + rng.below(4), _ => 1 + rng.below(20))
+  (width, frontage) = (1 + rng.below(100), 1 + rng.below(30))
+  var input = "{rectangle(width)}frontage {frontage}\n"
+  for at, weight in weights { input.add("share {weight}/{weights.sum()} G{at}\n") }
+
+  with_tool(() => {
+    ran = run_command(each("", "--decimal"), input: input)
+    if weights.size * frontage <= width {
+      expect ran.exit_code == 0 or (ran.exit_code == 1 and ran.stdout.ends_with(caveat))
+    } else {
+      expect ran.exit_code == 1
+    }
+  })
+}
+
 fn refusal(message: Str) -> CommandResult {
   CommandResult { exit_code: 2, stderr: "field-share: {message}\n" }
 }
@@ -295,6 +315,7 @@ fn check_printout(job: Job) -> Bool {
   expect counts
     == [expected.valid, expected.no_land, expected.in_pieces, expected.no_access, expected.no_room]
   expect ran.stdout.contains("\nTried {counts.sum().with_commas()} division") and ran.stderr == ""
+  expect ran.stdout.ends_with(caveat) == (expected.winner is none and job.weights.size > 1)
 
   (layout, _) = expected.winner else {
     expect ran.exit_code == 1 and ran.stdout.starts_with("No valid division was found.\nTried ")
