@@ -15,7 +15,8 @@
 5. The area and the surplus or shortage printed for me are exactly what the printed fences give me.
    With `--decimal`, they and every other figure are less than 0.01 from the exact ones.
 6. No valid division that was tried has a smaller worst shortage than the one printed, and we're
-   only told that there's none if every one that was tried was rejected.
+   only told that none was found if every one that was tried was rejected. With two or more shares,
+   we're also told that this doesn't prove that there is none.
 7. Of the valid divisions tried that equal its worst shortage, none does better at the first place
    where their lists of shortages differ. A list has one for each grower, from the worst down, with
    an exact share as 0 and a surplus below zero.
@@ -59,4 +60,4 @@
   requirement exactly.
 - With `--decimal`, the areas that are rounded the other way are those nearest to halfway, and of
   two that are equally near, the one higher in the table.
-- When no division is valid, that and the counts go to standard output.
+- When no division is valid, all of the refusal goes to standard output.

@@ -147,6 +147,14 @@ These divisions aren't tried, so they aren't found even if they're valid or fair
   shortages would leave a small share no land, it's given up there, though the larger shares might
   have borne more.
 
+So with two or more shares, "No valid division was found" isn't final, and the counts are followed
+by:
+
+    Not every position of the fences was tried, so this doesn't prove that there is none.
+    You could try other directions, or slightly different shares.
+
+A single share has no fence, so its refusal is final and ends with the counts.
+
 ## Which division wins
 
 Each valid division's shortages are listed from the worst down, as areas, with one for each grower.

@@ -54,11 +54,9 @@ fn main() -> u8 {
   request = input.parse(text) catch mistake { return complain(bad_input, "{mistake}") }
 
   contest = search.divide(request)
+  best =
+    contest.winner else return answer(no_division, report.refusal(contest, request.shares.size))
   notation: report.Notation = if options.decimal { :decimal } else { :exact }
-  (code, outcome) = match contest.winner {
-    some(best) => (u8(0), report.describe(best, request.field.area, request.sites.all, notation))
-    none => (no_division, "No valid division was found.\n")
-  }
-
-  answer(code, outcome + report.tally(contest))
+  description = report.describe(best, request.field.area, request.sites.all, notation)
+  answer(0, description + report.tally(contest))
 }

@@ -47,6 +47,16 @@ pub fn describe(
   text + "Worst shortage: {figure(division.worst_shortage(), notation)}\n"
 }
 
+// Says that no division was valid. That's only final for a single share, which has no fence to
+// move.
+pub fn refusal(contest: Contest, share_count: Size) -> Text {
+  text = "No valid division was found.\n{tally(contest)}"
+  if share_count == 1 { return text }
+  "{text}\n"
+    + "Not every position of the fences was tried, so this doesn't prove that there is none.\n"
+    + "You could try other directions, or slightly different shares.\n"
+}
+
 // Says how many divisions were tried, and what became of them.
 pub fn tally(contest: Contest) -> Text {
   var lines = "", tried = contest.valid_count
