@@ -252,6 +252,54 @@ test "so does a site outside the field, or a keeper who has no share" with scena
   })
 }
 
+test "a keeper's name may be in Turkish capitals, and is printed as the share has it"
+    with scenarios {
+  lines = """
+    share 3/5 Işık
+    share 2/5 İpek
+    site well 90 10
+    site barn 10 20 20 20 20 30 10 30
+    keep well IŞIK
+    keep barn ipek
+    """
+
+  expected = """
+    Field area: 5000
+
+    Grower  Share  Agreed area  Area  Surplus or shortage  Road frontage
+    İpek    2/5    2000         2000  none                 40
+    Işık    3/5    3000         3000  none                 60
+
+    Fence 1, on the line x = 40
+      between İpek to the west and Işık to the east
+      from (40, 0) to (40, 50)
+
+    Site well goes to Işık
+    Site barn goes to İpek
+
+    Worst shortage: 0
+    Tried 4 divisions:
+      3 valid
+      1 rejected because the sites leave no room for a fence
+
+    """
+
+  with_tool(() => {
+    expect run_command("", input: rectangle(100) + lines) == CommandResult { stdout: expected }
+  })
+}
+
+test "names that are the same in capitals can't be two growers" with scenarios {
+  with_tool(() => {
+    expect run_command("", input: "{rectangle(100)}share 1/2 Işık\nshare 1/2 IŞIK\n")
+      == refusal("line 8: IŞIK already has a share")
+    expect run_command(
+      "",
+      input: "{rectangle(100)}share 1/2 Sıla\nshare 1/2 Sila\nsite well 10 10\nkeep well SILA\n",
+    ) == refusal("line 8: Sila already has a share")
+  })
+}
+
 test "--decimal prints plain decimals, for a file or for standard input" with scenarios {
   with_tool(() => {
     for case in decimal_cases {
