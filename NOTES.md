@@ -27,6 +27,8 @@
 10. Without sites, every order of the shares is tried with each fence at every whole position up to
     one step from its exact place, and nothing else is.
 11. `--decimal` never changes which division wins, or who gets a site.
+12. Two names that differ only in case, by Turkish rules or the usual ones, are never two growers,
+    and either finds that grower in a `keep` line.
 
 ## Other rules
 - Of divisions whose shortages are the same all the way down, the direction listed first wins.
@@ -52,8 +54,10 @@
 - A road that lies along a fence's line counts for the share whose land it borders.
 - A rejected division is counted once, under the first of: no land, separate pieces, no frontage.
 - A line of input ends at any of Unicode's line endings, including a lone carriage return.
-- Growers need different names. Case, the kind of space between words and invisible characters
-  don't count. A name can't be blank or have control characters.
+- Growers need different names. The kind of space between words and invisible characters don't
+  count. A name can't be blank or have control characters.
+- İ may be typed as an I or an i and a separate dot above, so such a dot never counts on any of i, I,
+  ı and İ. Any other accent on them does, and so does a dot on top of that accent.
 - Corners' names are single words, in which case matters.
 - Without `--decimal`, a number that two decimal places can't hold is printed as a fraction, and
   then rounded after `≈`. An irrational frontage is only printed rounded, but it's compared with the

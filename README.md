@@ -94,6 +94,11 @@ changes which division wins, or who gets a site. For each figure in full, leave 
 
 The lines may come in any order, and a `#` begins a comment.
 
+Case doesn't count in a grower's name, which is printed as its `share` line has it. The input can't
+say which language a name is in, so i, I, ı and İ all count as the same letter. `keep well IŞIK`
+finds Işık, and `keep barn ipek` finds İpek. But Sıla and Sila are one name, so they can't both have
+a share unless you tell them apart, as with a surname. Accents count, so Zoe and Zoé are two names.
+
 ## Sites
 
 No fence touches a site, cuts it or comes nearer than the clearance, and a kept site goes to its
