@@ -190,6 +190,70 @@ pub const decimal_cases: List<Case> = [
 
       """,
   },
+  // The areas are exactly 0.875 and 1.125, so Ann's is rounded down, and her agreed area with it.
+  Case {
+    input: """
+      corner A 0 0
+      corner B 4 0
+      corner C 0 1
+      road A B
+      direction 0 1
+      share 7/16 Ann
+      share 9/16 Bo
+      """,
+    output: """
+      Field area: 2.00
+
+      Grower  Share  Agreed area  Area  Surplus or shortage  Road frontage
+      Ann     7/16   0.87         0.87  none                 1.00
+      Bo      9/16   1.13         1.13  none                 3.00
+
+      Fence 1, on the line x = 1
+        between Ann to the west and Bo to the east
+        from (1.00, 0.00) to (1.00, 0.75)
+
+      Worst shortage: 0.00
+      Tried 5 divisions:
+        4 valid
+        1 rejected because a share gets no land
+
+      """,
+  },
+  // Only Bo's share is exact, so Ann's agreed area of 118.125 is still rounded alone.
+  Case {
+    input: """
+      corner A 0 0
+      corner B 12 0
+      corner C 12 15
+      corner D 0 30
+      road A B
+      direction 0 1
+      share 7/16 Ann
+      share 5/16 Bo
+      share 1/4 Cy
+      """,
+    output: """
+      Field area: 270.00
+
+      Grower  Share  Agreed area  Area    Surplus or shortage  Road frontage
+      Bo      5/16   84.37        84.37   none                 3.00
+      Ann     7/16   118.13       115.63  shortage 2.50        5.00
+      Cy      1/4    67.50        70.00   surplus 2.50         4.00
+
+      Fence 1, on the line x = 3
+        between Bo to the west and Ann to the east
+        from (3.00, 0.00) to (3.00, 26.25)
+
+      Fence 2, on the line x = 8
+        between Ann to the west and Cy to the east
+        from (8.00, 0.00) to (8.00, 20.00)
+
+      Worst shortage: 2.50
+      Tried 28 divisions:
+        28 valid
+
+      """,
+  },
   // No division is valid.
   Case {
     input: """

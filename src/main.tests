@@ -323,7 +323,7 @@ test "with it, the areas add up to the field's even if their nearest hundredths 
     Field area: 2.00
 
     Grower  Share  Agreed area  Area  Surplus or shortage  Road frontage
-    Ann     7/16   0.88         0.87  none                 1.00
+    Ann     7/16   0.87         0.87  none                 1.00
     Bo      9/16   1.13         1.13  none                 3.00
 
     """
