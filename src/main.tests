@@ -436,3 +436,12 @@ test "and on fields where many areas have to be rounded the other way" with scen
     expect 5 < moved.count(was_moved => was_moved) < 25
   })
 }
+
+test "an exact share shows one area, even where that's rounded the other way" with scenarios {
+  set_time_limit(120s)
+  is_nudged = each(false, true)
+  jobs = List.filled_by(60, seed => Job.with_exact_shares(u64(seed), 3 + seed % 2, is_nudged))
+  with_tool(() => {
+    expect jobs.map(job => check_decimals(job)).count(was_moved => was_moved) > 10
+  })
+}

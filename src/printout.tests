@@ -201,12 +201,16 @@ pub fn check_printed_decimals(in_full: Str, output: Str) -> Bool {
     (source, row) = (cells_of(sources[at]), cells_of(lines[at]))
     (word, amount) = source[4].cut(' ')
     balance = if amount is some(figure) { "{word} {two_places(figure)}" } else { "none" }
+    agreed = if amount is none { row[3] } else { two_places(source[2]) }
     expect row.join("|")
-      == "{source[0]}|{source[1]}|{two_places(source[2])}|{row[3]}|{balance}|{two_places(source[5])}"
+      == "{source[0]}|{source[1]}|{agreed}|{row[3]}|{balance}|{two_places(source[5])}"
 
-    error = signed(row[3]).sub(exact(source[3]))
-    expect row[3].cut('.').1?.size == 2
-    expect Fraction.of(-1, 100).is_below(error) and error.is_below(Fraction.of(1, 100))
+    for column in [2, 3] {
+      error = signed(row[column]).sub(exact(source[column]))
+      expect row[column].cut('.').1?.size == 2
+      expect Fraction.of(-1, 100).is_below(error) and error.is_below(Fraction.of(1, 100))
+    }
+
     areas.push(row[3])
     nearest.push(two_places(source[3]))
   }

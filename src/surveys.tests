@@ -69,6 +69,30 @@ pub fn Job.random_with_sites(seed: u64, share_count: Int) -> Job {
   }
 }
 
+// A field with a sloping north edge, whose shares are the areas between some whole positions. So
+// they can all be exact, unless `is_nudged`, which moves a sliver from one share to the next.
+pub fn Job.with_exact_shares(seed: u64, share_count: Int, is_nudged: Bool) -> Job {
+  var rng = random.new(seed), fences: List<Int> = [0]
+  for at in 0..share_count { fences.push(fences[at] + 1 + rng.below(9)) }
+  (width, west, east) = (fences[share_count], 1 + rng.below(30), 1 + rng.below(30))
+
+  // These are the areas up to each fence, times 2 * width.
+  behind = fences.map(x => 2 * width * west * x + (east - west) * x * x)
+  var weights = List.filled_by(share_count, at => behind[at + 1] - behind[at])
+  if is_nudged {
+    weights[0] -= 1
+    weights[1] += 1
+  }
+
+  Job {
+    corners: [(0, 0), (width, 0), (width, east), (0, west)],
+    roads: [0],
+    normals: [(1, 0)],
+    weights,
+    frontage: Fraction.of(0),
+  }
+}
+
 // The program's input. Some roads are named backwards, and some directions are multiples.
 pub fn Job.input(self) -> Text {
   var text = "frontage {@frontage}\n"
