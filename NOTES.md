@@ -1,11 +1,5 @@
 # Notes
 
-## Open questions about the spec
-- With `--decimal`, may the areas on the deeds add up to more or less than the field? Rounding each
-  to the nearest hundredth, as the ticket says, does that on about a quarter of fields: 0.875 and
-  1.125 become 0.88 and 1.13 of a field of 2.00. The ticket doesn't lift rule 1, so on just those
-  fields as few areas as will do are rounded the other way, each still less than 0.01 from exact.
-
 ## Rules that must always hold
 1. No land is lost or counted twice: the growers' areas add up exactly to the field's, and so do the
    areas that are printed, with or without `--decimal`.
@@ -13,7 +7,8 @@
 3. My share has the required road frontage.
 4. The fences are parallel, run in a direction that we listed, and stand on whole-number positions.
 5. The area and the surplus or shortage printed for me are exactly what the printed fences give me.
-   With `--decimal`, they and every other figure are less than 0.01 from the exact ones.
+   With `--decimal`, they and every other figure are less than 0.01 from the exact ones, and if my
+   share is exact, my agreed area is printed as the same figure as my area.
 6. No valid division that was tried has a smaller worst shortage than the one printed, and we're
    only told that none was found if every one that was tried was rejected. With two or more shares,
    we're also told that this doesn't prove that there is none.

@@ -75,9 +75,10 @@ changes which division wins, or who gets a site. For each figure in full, leave 
 - The growers' areas always add up to the field's. If their nearest hundredths wouldn't, the ones
   nearest to halfway are rounded the other way, so 0.875 and 1.125 of a field of 2 become 0.87 and
   1.13. Every figure is still less than 0.01 from the exact one.
+- Only an exact share says `none`, and its agreed area is printed as the same figure as its area. A
+  nearly exact one says `shortage 0.00` or `surplus 0.00`.
 - The other figures are each rounded alone. So the agreed areas may not quite add up, and an area
-  may be 0.01 from what its agreed area and its surplus or shortage make, even beside `none`.
-- Only an exact share says `none`. A nearly exact one says `shortage 0.00` or `surplus 0.00`.
+  may be 0.01 from what its agreed area and its surplus or shortage make.
 
 ## The input
 
@@ -248,7 +249,8 @@ src/rounding.stet how figures are rounded.
 - Printing the result. Its fractions are put in lowest terms, as directions are, by the library's
   greatest common divisor, which is neither proved nor checked.
 - That `--decimal` writes each rounded figure in its place and changes nothing else, such as the
-  winner or who gets a site. So is the choice of which areas are rounded the other way.
+  winner or who gets a site. So are the choice of which areas are rounded the other way, and that an
+  exact share shows one area.
 - That a run finishes, and how soon. With six shares, a round field of 5,000 corners takes about a
   second, and so does each direction whose fences cross 1,000 teeth. That time grows with the square
   of the number of teeth, and with the square of the number of digits in a coordinate. Ten sites and

@@ -24,10 +24,12 @@ pub fn describe(
 
   areas = area_column(division.plots.map(plot => plot.area), notation)
   for at, plot in division.plots {
+    // An exact share shows one area, even if that wasn't rounded to the nearest hundredth.
+    agreed = if plot.shortage.sign() == 0 { areas[at] } else { figure(plot.agreed, notation) }
     rows.push([
       plot.share.grower,
       "{plot.share.part}",
-      figure(plot.agreed, notation),
+      agreed,
       areas[at],
       balance(plot.shortage, notation),
       length_text(plot.frontage, notation),
