@@ -40,8 +40,8 @@
   away. Only a site moves it further: if all of those positions are barred, it's pinned at the
   nearest unbarred one on each side in turn, and the unpinned fences are aimed again so that the
   growers between two pins have the same shortage or surplus.
-- A fence's whole line has to keep clear of a site, even where that line is outside the field. The
-  field's own boundary needn't. `clearance 0` is the same as none, so a fence still can't touch one.
+- The field's own boundary needn't keep clear of a site. `clearance 0` is the same as none, so a
+  fence still can't touch one.
 - A second `keep` for a site is refused even if it names the same grower.
 - A site's name is printed, so like a grower's it can't have control characters.
 - A `#` begins a comment, even in a grower's name, so `share 1/2 Farm #2` names the grower "Farm".

@@ -119,6 +119,11 @@ After the fences, it says who gets each site:
 
 Shortages are still counted from the agreed areas, so a site can leave a grower well short.
 
+The clearance is measured to a fence's whole line, even outside the field, so a distant site can
+move a fence.
+
+Sites can make a boundary of thousands of corners about ten times slower.
+
 Only a site's listed points have to be in the field, so a building's wall may pass outside it, as
 across a notch. All of the site that's in the field goes to one grower.
 
@@ -127,7 +132,8 @@ across a notch. All of the site that's in the field goes to one grower.
 For each direction and each order of the shares, it finds where each fence would have to stand for
 the shares to be exact, and tries every whole-number position up to one step from there. A slanting
 fence's positions are the lines that pass through a point with whole coordinates. A division is
-rejected if a share gets no land, falls into separate pieces or lacks frontage.
+rejected if a share gets no land, falls into separate pieces or lacks frontage. A share has no least
+width, so its one piece may have a narrow neck.
 
 A position is *barred* to a fence if its line touches a site's point, passes between a site's
 points, breaks the clearance, or has a kept site on the opposite side from its keeper. A barred
@@ -229,8 +235,8 @@ divisions are compared, src/candidates.stet and src/steps.stet which have to be 
 src/rounding.stet how figures are rounded.
 
 **Checked on every run**
-- The agreed fractions add up to exactly 1, no grower or direction comes twice, each keeper has a
-  share, and the field's area is above zero. The proofs start from these.
+- The agreed fractions add up to exactly 1, no direction or spelling of a grower's name comes twice,
+  each keeper has a share, and the field's area is above zero. The proofs start from these.
 - Each square root that the big-number library works out, since the library doesn't prove those.
 
 **Only tested**
@@ -244,10 +250,10 @@ src/rounding.stet how figures are rounded.
   the fairest of those tried, but that the same divisions are tried in either order is only tested.
 - The counts of rejected divisions.
 - Reading the input: turning its corners and roads into a boundary, refusing one that meets itself,
-  refusing a site's point that's outside it, matching a keeper's name, and turning `direction X Y`
-  into numbered lines that run that way.
-- Printing the result. Its fractions are put in lowest terms, as directions are, by the library's
-  greatest common divisor, which is neither proved nor checked.
+  refusing a site's point that's outside it, telling whether two names are one grower's, and turning
+  `direction X Y` into numbered lines that run that way.
+- Printing the result or the refusal. Fractions are put in lowest terms, as directions are, by the
+  library's greatest common divisor, which is neither proved nor checked.
 - That `--decimal` writes each rounded figure in its place and changes nothing else, such as the
   winner or who gets a site. So are the choice of which areas are rounded the other way, and that an
   exact share shows one area.

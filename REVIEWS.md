@@ -1,5 +1,8 @@
 # Reviews
 
+The owner has settled questions 1 to 11 below. The refusal in 1, 2 and 6 now says that it isn't
+final, 4 and 10 are mended, and the rest stay as they're described.
+
 ## 2027-01-07, of 2860b19
 
 **No bug found.**
