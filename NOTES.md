@@ -51,8 +51,8 @@
 - A line of input ends at any of Unicode's line endings, including a lone carriage return.
 - Growers need different names. The kind of space between words and invisible characters don't
   count. A name can't be blank or have control characters.
-- İ may be typed as an I or an i and a separate dot above, so such a dot never counts on any of i, I,
-  ı and İ. Any other accent on them does, and so does a dot on top of that accent.
+- İ may be typed as an I or an i and a separate dot above, so in a grower's name such a dot never
+  counts on i, I, ı or İ. Any other accent on them does, and so does a dot on top of that accent.
 - Corners' names are single words, in which case matters.
 - Without `--decimal`, a number that two decimal places can't hold is printed as a fraction, and
   then rounded after `≈`. An irrational frontage is only printed rounded, but it's compared with the
