@@ -1,5 +1,5 @@
 // Fields, and all that's printed for each with `--decimal`.
-import ./site_cases { Case }
+import ./cases { Case, caveat }
 
 pub const decimal_cases: List<Case> = [
   // Slanting fences, whose exact figures are long fractions.
@@ -273,10 +273,8 @@ pub const decimal_cases: List<Case> = [
         0 valid
         6 rejected because a share lacks road frontage
 
-      Not every position of the fences was tried, so this doesn't prove that there is none.
-      You could try other directions, or slightly different shares.
-
-      """,
+      """
+      + caveat,
     exit_code: 1,
   },
 ]

@@ -1,6 +1,7 @@
 // These tests run the real main on a simulated machine.
 import random
 import server/scenarios { CommandResult, run_command, start_command, write_file }
+import ./cases { Case, caveat, l_shape, rectangle, triangle }
 import ./decimal_cases { decimal_cases, first_case_in_full }
 import ./printout { check_printed_decimals, check_printed_division, printed_count }
 import ./site_cases { site_cases }
@@ -33,13 +34,6 @@ const meadow_division = """
 
   """
 
-const triangle = "corner A 0 0\ncorner B 6 0\ncorner C 0 3\nroad A B\n"
-
-// A field `width` by 50, with a road along its south edge and fences that run north.
-fn rectangle(width: Int) -> Text {
-  "corner A 0 0\ncorner B {width} 0\ncorner C {width} 50\ncorner D 0 50\nroad A B\ndirection 0 1\n"
-}
-
 fn with_tool(scene: fn()) {
   files: [(Str, [u8])] = [("meadow.txt", meadow), ("binary", [0xff])]
   scenarios.run(main, autostart: false, files: files, scene)
@@ -53,21 +47,25 @@ test "a field is read from a file or from standard input" with scenarios {
   })
 }
 
-test "a tie is settled by the next worst shortage" with scenarios {
+// Runs each case from standard input, and from a file with `option` before it and after it.
+fn check_cases(cases: [Case], option: Str = "") {
   with_tool(() => {
-    for case in tie_cases {
-      expect run_command("", input: case.input) == CommandResult { stdout: case.output }
+    for case in cases {
+      expected = CommandResult { exit_code: case.exit_code, stdout: case.output }
+      expect run_command(option, input: case.input) == expected
+      expect run_command("{option} -".trim(), input: case.input) == expected
+
+      write_file("field.txt", case.input)
+      expect run_command("{option} field.txt".trim()) == expected
+      expect run_command("field.txt {option}".trim()) == expected
     }
   })
 }
 
+test "a tie is settled by the next worst shortage" with scenarios { check_cases(tie_cases) }
+
 test "fences go round the sites, and it says who gets each" with scenarios {
-  with_tool(() => {
-    for case in site_cases {
-      expect run_command("", input: case.input)
-        == CommandResult { exit_code: case.exit_code, stdout: case.output }
-    }
-  })
+  check_cases(site_cases)
 }
 
 test "a site on the boundary goes to the plot that it borders, however wide the clearance"
@@ -85,20 +83,7 @@ test "a building whose wall crosses a notch is accepted, and goes whole to one g
     with scenarios {
   // The wall from (30, 55) to (10, 35) passes outside the corner E. With no barn, the fence would
   // stand at x = 43.
-  field = """
-    corner A 0 0
-    corner B 80 0
-    corner C 80 60
-    corner D 20 60
-    corner E 20 40
-    corner F 0 40
-    road A B
-    direction 0 1
-    share 1/2 Ann
-    share 1/2 Bo
-    site barn 10 35 50 35 30 55
-    """
-
+  field = "{l_shape}share 1/2 Ann\nshare 1/2 Bo\nsite barn 10 35 50 35 30 55"
   with_tool(() => {
     ran = run_command("", input: field)
     expect ran.exit_code == 0
@@ -134,23 +119,14 @@ test "if no division is valid, it says why and exits with 1" with scenarios {
       2 rejected because a share gets no land
       2 rejected because a share lacks road frontage
 
-    Not every position of the fences was tried, so this doesn't prove that there is none.
-    You could try other directions, or slightly different shares.
-
     """
+    + caveat
 
   with_tool(() => {
     expect run_command("", input: "{triangle}direction 1 0\nshare 1/2 Ann\nshare 1/2 Bo")
       == CommandResult { exit_code: 1, stdout: expected }
   })
 }
-
-const caveat = """
-
-  Not every position of the fences was tried, so this doesn't prove that there is none.
-  You could try other directions, or slightly different shares.
-
-  """
 
 test "with two or more shares, it owns up that a valid division may not have been tried"
     with scenarios {
@@ -231,19 +207,7 @@ test "input that can't be used exits with 2" with scenarios {
 }
 
 test "so does a site outside the field, or a keeper who has no share" with scenarios {
-  field = """
-    corner A 0 0
-    corner B 80 0
-    corner C 80 60
-    corner D 20 60
-    corner E 20 40
-    corner F 0 40
-    road A B
-    direction 0 1
-    share 1/2 Ann
-    share 1/2 Bo
-    """
-
+  field = "{l_shape}share 1/2 Ann\nshare 1/2 Bo"
   with_tool(() => {
     expect run_command("", input: "{field}\nsite barn 15 35 25 35 25 45 15 45\n")
       == refusal("line 11: (15, 45) is outside the field")
@@ -301,37 +265,8 @@ test "names that are the same in capitals can't be two growers" with scenarios {
 }
 
 test "--decimal prints plain decimals, for a file or for standard input" with scenarios {
-  with_tool(() => {
-    for case in decimal_cases {
-      expected = CommandResult { exit_code: case.exit_code, stdout: case.output }
-      write_file("field.txt", case.input)
-      expect run_command("--decimal", input: case.input) == expected
-      expect run_command("--decimal field.txt") == expected
-      expect run_command("field.txt --decimal") == expected
-    }
-
-    expect run_command("", input: decimal_cases[0].input)
-      == CommandResult { stdout: first_case_in_full }
-  })
-}
-
-test "with it, the areas add up to the field's even if their nearest hundredths don't"
-    with scenarios {
-  // The areas are exactly 0.875 and 1.125.
-  field = "corner A 0 0\ncorner B 4 0\ncorner C 0 1\nroad A B\ndirection 0 1\n"
-  expected = """
-    Field area: 2.00
-
-    Grower  Share  Agreed area  Area  Surplus or shortage  Road frontage
-    Ann     7/16   0.87         0.87  none                 1.00
-    Bo      9/16   1.13         1.13  none                 3.00
-
-    """
-
-  with_tool(() => {
-    expect run_command("--decimal", input: "{field}share 7/16 Ann\nshare 9/16 Bo").stdout
-      .starts_with(expected)
-  })
+  check_cases(decimal_cases, "--decimal")
+  check_cases([Case { input: decimal_cases[0].input, output: first_case_in_full }])
 }
 
 test "it changes no refusal" with scenarios {

@@ -1,6 +1,5 @@
 // Fields with sites, and all that's printed for each.
-
-pub data Case { input: Text, output: Text, exit_code: u8 = 0 }
+import ./cases { Case, caveat }
 
 pub const site_cases: List<Case> = [
   // The barn moves fence 1 to 32 or 52, and fence 2 is aimed again.
@@ -231,10 +230,8 @@ pub const site_cases: List<Case> = [
         0 valid
         2 rejected because the sites leave no room for a fence
 
-      Not every position of the fences was tried, so this doesn't prove that there is none.
-      You could try other directions, or slightly different shares.
-
-      """,
+      """
+      + caveat,
     exit_code: 1,
   },
 ]

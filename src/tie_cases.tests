@@ -1,19 +1,10 @@
 // Fields that try the rule for ties, and all that's printed for each.
-
-pub data Case { input: Text, output: Text }
+import ./cases { Case, l_shape }
 
 pub const tie_cases: List<Case> = [
   // An L-shaped field, where only one grower need be short.
   Case {
-    input: """
-      corner A 0 0
-      corner B 80 0
-      corner C 80 60
-      corner D 20 60
-      corner E 20 40
-      corner F 0 40
-      road A B
-      direction 0 1
+    input: l_shape + """
       share 1/2 Ann
       share 1/4 Bo
       share 1/4 Cy
