@@ -1,23 +1,10 @@
 // Fields, and all that's printed for each with `--decimal`.
-import ./cases { Case, caveat }
+import ./cases { Case, slanting }
 
 pub const decimal_cases: List<Case> = [
-  // Slanting fences, whose exact figures are long fractions.
+  // Long fractions are rounded. plain_cases.tests has the same report in full.
   Case {
-    input: """
-      corner A 3 3
-      corner B 259 -5
-      corner C 249 113
-      corner D 229 117
-      corner E 194 194
-      road A B
-      direction 8 256
-      direction 0 1
-      share 1/2 Ann
-      share 1/3 Bo
-      share 1/6 Cy
-      frontage 15
-      """,
+    input: slanting,
     output: """
       Field area: 27352.00
 
@@ -254,50 +241,4 @@ pub const decimal_cases: List<Case> = [
 
       """,
   },
-  // No division is valid.
-  Case {
-    input: """
-      corner A 0 0
-      corner B 120 0
-      corner C 120 60
-      corner D 0 60
-      road A B
-      direction 0 1
-      share 1/2 Ann
-      share 1/2 Bo
-      frontage 70
-      """,
-    output: """
-      No valid division was found.
-      Tried 6 divisions:
-        0 valid
-        6 rejected because a share lacks road frontage
-
-      """
-      + caveat,
-    exit_code: 1,
-  },
 ]
-
-// What's printed for the first of those without the option.
-pub const first_case_in_full = """
-  Field area: 27352
-
-  Grower  Share  Agreed area        Area                        Surplus or shortage          Road frontage
-  Cy      1/6    13676/3 ≈ 4558.67  289719177/63550 ≈ 4558.92   surplus 47731/190650 ≈ 0.25  ≈ 92.55
-  Bo      1/3    27352/3 ≈ 9117.33  115883163/12710 ≈ 9117.48   surplus 5569/38130 ≈ 0.15    ≈ 67.75
-  Ann     1/2    13676              434542304/31775 ≈ 13675.60  shortage 12596/31775 ≈ 0.40  ≈ 95.83
-
-  Fence 1, on the line 32x - y = 3056
-    between Cy to the north-west and Bo to the south-east
-    from (97891/1025 ≈ 95.50, 112/1025 ≈ 0.11) to (3056/31 ≈ 98.58, 3056/31 ≈ 98.58)
-
-  Fence 2, on the line 32x - y = 5225
-    between Bo to the north-west and Ann to the south-east
-    from (167299/1025 ≈ 163.22, -2057/1025 ≈ -2.01) to (5225/31 ≈ 168.55, 5225/31 ≈ 168.55)
-
-  Worst shortage: 12596/31775 ≈ 0.40
-  Tried 48 divisions:
-    48 valid
-
-  """

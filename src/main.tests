@@ -1,50 +1,18 @@
 // These tests run the real main on a simulated machine.
 import random
 import server/scenarios { CommandResult, run_command, start_command, write_file }
-import ./cases { Case, caveat, l_shape, rectangle, triangle }
-import ./decimal_cases { decimal_cases, first_case_in_full }
+import ./cases { Case, caveat, l_shape, meadow, rectangle, triangle }
+import ./decimal_cases { decimal_cases }
+import ./plain_cases { plain_cases }
 import ./printout { check_printed_decimals, check_printed_division, printed_count }
+import ./refusal_cases { refusal_cases }
 import ./site_cases { site_cases }
 import ./surveys { Job, paddock }
 import ./tie_cases { tie_cases }
 
-const meadow: [u8] = embed "../examples/meadow.txt"
-
-const meadow_division = """
-  Field area: 7250
-
-  Grower  Share  Agreed area       Area                Surplus or shortage     Road frontage
-  Ann     1/2    3625              86873/24 ≈ 3619.71  shortage 127/24 ≈ 5.29  59
-  Bo      1/3    7250/3 ≈ 2416.67  58087/24 ≈ 2420.29  surplus 29/8 ≈ 3.63     47
-  Cy      1/6    3625/3 ≈ 1208.33  1210                surplus 5/3 ≈ 1.67      ≈ 84.71
-
-  Fence 1, on the line x = 59
-    between Ann to the west and Bo to the east
-    from (59, 0) to (59, 617/12 ≈ 51.42)
-
-  Fence 2, on the line x = 106
-    between Bo to the west and Cy to the east
-    from (106, 0) to (106, 60)
-
-  Worst shortage: 127/24 ≈ 5.29
-  Tried 72 divisions:
-    48 valid
-    8 rejected because a share falls into separate pieces
-    16 rejected because a share lacks road frontage
-
-  """
-
 fn with_tool(scene: fn()) {
-  files: [(Str, [u8])] = [("meadow.txt", meadow), ("binary", [0xff])]
+  files: [(Str, [u8])] = [("meadow.txt", meadow.bytes), ("binary", [0xff])]
   scenarios.run(main, autostart: false, files: files, scene)
-}
-
-test "a field is read from a file or from standard input" with scenarios {
-  with_tool(() => {
-    expect run_command("meadow.txt") == CommandResult { stdout: meadow_division }
-    expect run_command("", input: meadow) == CommandResult { stdout: meadow_division }
-    expect run_command("-", input: meadow) == CommandResult { stdout: meadow_division }
-  })
 }
 
 // Runs each case from standard input, and from a file with `option` before it and after it.
@@ -60,6 +28,10 @@ fn check_cases(cases: [Case], option: Str = "") {
       expect run_command("field.txt {option}".trim()) == expected
     }
   })
+}
+
+test "a field is read from a file or from standard input, and divided" with scenarios {
+  check_cases(plain_cases)
 }
 
 test "a tie is settled by the next worst shortage" with scenarios { check_cases(tie_cases) }
@@ -92,75 +64,8 @@ test "a building whose wall crosses a notch is accepted, and goes whole to one g
   })
 }
 
-test "a single share needs no fence" with scenarios {
-  expected = """
-    Field area: 9
-
-    Grower  Share  Agreed area  Area  Surplus or shortage  Road frontage
-    Ann     1      9            9     none                 6
-
-    Worst shortage: 0
-    Tried 1 division:
-      1 valid
-
-    """
-
-  with_tool(() => {
-    expect run_command("", input: "{triangle}direction 0 1\nshare 1 Ann")
-      == CommandResult { stdout: expected }
-  })
-}
-
-test "if no division is valid, it says why and exits with 1" with scenarios {
-  expected = """
-    No valid division was found.
-    Tried 4 divisions:
-      0 valid
-      2 rejected because a share gets no land
-      2 rejected because a share lacks road frontage
-
-    """
-    + caveat
-
-  with_tool(() => {
-    expect run_command("", input: "{triangle}direction 1 0\nshare 1/2 Ann\nshare 1/2 Bo")
-      == CommandResult { exit_code: 1, stdout: expected }
-  })
-}
-
-test "with two or more shares, it owns up that a valid division may not have been tried"
-    with scenarios {
-  (lines, reason) = each(
-    // A fence at x = 88 is valid.
-    ("share 9/10 Ann\nshare 1/10 Bo\nfrontage 12\n", "lacks road frontage"),
-    // So are fences at x = 63 and 99.
-    (
-      "share 1/2 Ann\nshare 9/20 Bo\nshare 1/20 Cy\n"
-        + "site pump 1 10\nsite well 62 10\nkeep pump Ann\nkeep well Ann\n",
-      "gets no land",
-    ),
-  )
-
-  counts = "Tried 6 divisions:\n  0 valid\n  6 rejected because a share {reason}\n"
-  with_tool(() => {
-    expect run_command(each("", "--decimal"), input: rectangle(100) + lines)
-      == CommandResult { exit_code: 1, stdout: "No valid division was found.\n{counts}{caveat}" }
-  })
-}
-
-test "one share has no fence, so its refusal is final" with scenarios {
-  expected = """
-    No valid division was found.
-    Tried 1 division:
-      0 valid
-      1 rejected because a share lacks road frontage
-
-    """
-
-  with_tool(() => {
-    expect run_command(each("", "--decimal"), input: "{rectangle(100)}share 1 Ann\nfrontage 120\n")
-      == CommandResult { exit_code: 1, stdout: expected }
-  })
+test "if no division is valid, it says why, and whether that's final" with scenarios {
+  check_cases(refusal_cases, each("", "--decimal"))
 }
 
 // This doesn't look at which divisions are tried. A rectangle has a valid one just when its road is
@@ -216,43 +121,6 @@ test "so does a site outside the field, or a keeper who has no share" with scena
   })
 }
 
-test "a keeper's name may be in Turkish capitals, and is printed as the share has it"
-    with scenarios {
-  lines = """
-    share 3/5 Işık
-    share 2/5 İpek
-    site well 90 10
-    site barn 10 20 20 20 20 30 10 30
-    keep well IŞIK
-    keep barn ipek
-    """
-
-  expected = """
-    Field area: 5000
-
-    Grower  Share  Agreed area  Area  Surplus or shortage  Road frontage
-    İpek    2/5    2000         2000  none                 40
-    Işık    3/5    3000         3000  none                 60
-
-    Fence 1, on the line x = 40
-      between İpek to the west and Işık to the east
-      from (40, 0) to (40, 50)
-
-    Site well goes to Işık
-    Site barn goes to İpek
-
-    Worst shortage: 0
-    Tried 4 divisions:
-      3 valid
-      1 rejected because the sites leave no room for a fence
-
-    """
-
-  with_tool(() => {
-    expect run_command("", input: rectangle(100) + lines) == CommandResult { stdout: expected }
-  })
-}
-
 test "names that are the same in capitals can't be two growers" with scenarios {
   with_tool(() => {
     expect run_command("", input: "{rectangle(100)}share 1/2 Işık\nshare 1/2 IŞIK\n")
@@ -266,7 +134,6 @@ test "names that are the same in capitals can't be two growers" with scenarios {
 
 test "--decimal prints plain decimals, for a file or for standard input" with scenarios {
   check_cases(decimal_cases, "--decimal")
-  check_cases([Case { input: decimal_cases[0].input, output: first_case_in_full }])
 }
 
 test "it changes no refusal" with scenarios {

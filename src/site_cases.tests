@@ -1,5 +1,5 @@
 // Fields with sites, and all that's printed for each.
-import ./cases { Case, caveat }
+import ./cases { Case, caveat, rectangle }
 
 pub const site_cases: List<Case> = [
   // The barn moves fence 1 to 32 or 52, and fence 2 is aimed again.
@@ -124,6 +124,37 @@ pub const site_cases: List<Case> = [
       Worst shortage: 240
       Tried 2 divisions:
         2 valid
+
+      """,
+  },
+  // A keeper's name may be in Turkish capitals, and is printed as the share has it.
+  Case {
+    input: rectangle(100) + """
+      share 3/5 Işık
+      share 2/5 İpek
+      site well 90 10
+      site barn 10 20 20 20 20 30 10 30
+      keep well IŞIK
+      keep barn ipek
+      """,
+    output: """
+      Field area: 5000
+
+      Grower  Share  Agreed area  Area  Surplus or shortage  Road frontage
+      İpek    2/5    2000         2000  none                 40
+      Işık    3/5    3000         3000  none                 60
+
+      Fence 1, on the line x = 40
+        between İpek to the west and Işık to the east
+        from (40, 0) to (40, 50)
+
+      Site well goes to Işık
+      Site barn goes to İpek
+
+      Worst shortage: 0
+      Tried 4 divisions:
+        3 valid
+        1 rejected because the sites leave no room for a fence
 
       """,
   },
