@@ -241,4 +241,30 @@ pub const decimal_cases: List<Case> = [
 
       """,
   },
+  // A single share has no fence to keep clear of a site, and its frontage is irrational.
+  Case {
+    input: """
+      corner A 0 0
+      corner B 30 0
+      corner C 0 15
+      road B C
+      direction 0 1
+      share 1 Ann
+      site well 0 5
+      clearance 100
+      """,
+    output: """
+      Field area: 225.00
+
+      Grower  Share  Agreed area  Area    Surplus or shortage  Road frontage
+      Ann     1      225.00       225.00  none                 33.54
+
+      Site well goes to Ann
+
+      Worst shortage: 0.00
+      Tried 1 division:
+        1 valid
+
+      """,
+  },
 ]

@@ -121,6 +121,19 @@ test "so does a site outside the field, or a keeper who has no share" with scena
   })
 }
 
+test "a boundary that crosses itself is refused, and so are shares that only nearly add up"
+    with scenarios {
+  rest = "road A B\ndirection 0 1\n"
+  crossed = "corner A 0 0\ncorner B 60 40\ncorner C 60 0\ncorner D 0 40\n{rest}"
+  plain = "corner A 0 0\ncorner B 60 0\ncorner C 60 40\ncorner D 0 40\n{rest}"
+  with_tool(() => {
+    expect run_command("", input: "{crossed}share 1 Ann\n")
+      == refusal("edges A-B and C-D cross or touch")
+    expect run_command("", input: "{plain}share 0.33 Ann\nshare 0.33 Bo\nshare 0.33 Cy\n")
+      == refusal("the shares add up to 99/100, not 1")
+  })
+}
+
 test "names that are the same in capitals can't be two growers" with scenarios {
   with_tool(() => {
     expect run_command("", input: "{rectangle(100)}share 1/2 Işık\nshare 1/2 IŞIK\n")
