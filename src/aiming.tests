@@ -36,7 +36,7 @@ test "the growers between two pins are short by the same area, whatever their sh
   expect aimer.step([0, 1, 2], [(2, 110)]) == "combine([[0], [24, 25, 26], [110], [120]])"
 }
 
-test "that may leave a small share no land, and so does a pin at or past an end" {
+test "equal shortages may leave a small share no land, and so does a pin at or past an end" {
   var aimer = aimer_of([1, 4, 1])
   expect aimer.step([0, 1, 2], [(1, 59)]) == "combine([[0], [59], [119, 120], [120]])"
   expect aimer.step([0, 1, 2], [(1, each(60, 0, -5, 120, 125))]) == "no_land"
@@ -47,7 +47,7 @@ test "a fence keeps those of its positions that aren't barred" {
   expect aimer.step([0, 1]) == "combine([[0], [59, 61], [120]])"
 }
 
-test "the first fence that has none is pinned, on each side that has room" {
+test "the first fence whose positions are all barred is pinned, on each side that has room" {
   var aimer = aimer_of([1, 1, 1], [barn(35, 50), barn(70, 85), barn(86, 120)])
   expect aimer.step([0, 1, 2]) == "pin(1, [34, 51])"
   expect aimer.step([0, 1, 2], [(1, 34)]) == "pin(2, [69, 121])"

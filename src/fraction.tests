@@ -17,7 +17,7 @@ test "whole numbers, fractions and decimals are read exactly" {
   expect shown("1/100000000000000000000000") == "1/100000000000000000000000"
 }
 
-test "anything else is refused" {
+test "text that isn't a whole number, a fraction or a decimal is refused" {
   expect shown(each("", "1/0", "/2", "1/", "1/2/3", "-1", "+1", "1.", ".5", "1.5/2", "1e3")) is none
 }
 

@@ -228,7 +228,7 @@ test "two names are one grower's just when they have the same letters" (seed: u6
   }
 }
 
-test "but corners and sites tell i, I, ı and İ apart" {
+test "the names of corners and sites tell i, I, ı and İ apart" {
   sites = "site i 1 1\nsite I 1 1\nsite ı 1 1\nsite İ 1 1\nkeep ı Ann\n"
   request = parse(
     "corner i 0 0\ncorner I 6 0\ncorner ı 6 3\ncorner İ 0 3\nroad ı İ\ndirection 0 1\nshare 1 Ann\n{sites}"

@@ -4,13 +4,12 @@ import server/scenarios { CommandResult, run_command, start_command, write_file 
 import ./cases { Case, caveat, l_shape, meadow, rectangle, triangle }
 import ./decimal_cases { decimal_cases }
 import ./plain_cases { plain_cases }
-import ./printout { check_printed_decimals, check_printed_division, printed_count }
 import ./refusal_cases { refusal_cases }
 import ./site_cases { site_cases }
-import ./surveys { Job, paddock }
 import ./tie_cases { tie_cases }
 
-fn with_tool(scene: fn()) {
+// Runs `scene` on a machine that has the command, the meadow and a file that isn't text.
+pub fn with_tool(scene: fn()) {
   files: [(Str, [u8])] = [("meadow.txt", meadow.bytes), ("binary", [0xff])]
   scenarios.run(main, autostart: false, files: files, scene)
 }
@@ -36,7 +35,7 @@ test "a field is read from a file or from standard input, and divided" with scen
 
 test "a tie is settled by the next worst shortage" with scenarios { check_cases(tie_cases) }
 
-test "fences go round the sites, and it says who gets each" with scenarios {
+test "fences go round the sites, and the report says who gets each" with scenarios {
   check_cases(site_cases)
 }
 
@@ -64,7 +63,7 @@ test "a building whose wall crosses a notch is accepted, and goes whole to one g
   })
 }
 
-test "if no division is valid, it says why, and whether that's final" with scenarios {
+test "if no division is valid, the report says why, and whether that's final" with scenarios {
   check_cases(refusal_cases, each("", "--decimal"))
 }
 
@@ -111,7 +110,7 @@ test "input that can't be used exits with 2" with scenarios {
   })
 }
 
-test "so does a site outside the field, or a keeper who has no share" with scenarios {
+test "a site outside the field is refused, and so is a keeper who has no share" with scenarios {
   field = "{l_shape}share 1/2 Ann\nshare 1/2 Bo"
   with_tool(() => {
     expect run_command("", input: "{field}\nsite barn 15 35 25 35 25 45 15 45\n")
@@ -149,7 +148,7 @@ test "--decimal prints plain decimals, for a file or for standard input" with sc
   check_cases(decimal_cases, "--decimal")
 }
 
-test "it changes no refusal" with scenarios {
+test "--decimal changes no message about input that can't be used" with scenarios {
   with_tool(() => {
     for arguments in ["", "binary", "missing", "meadow.txt meadow.txt"] {
       ran = run_command("--decimal {arguments}".trim(), input: "road A")
@@ -158,105 +157,12 @@ test "it changes no refusal" with scenarios {
   })
 }
 
-test "lost output exits with 3, whatever it was going to say" with scenarios {
+test "lost output exits with 3, whatever the command was going to say" with scenarios {
   with_tool(() => {
     write_file("landlocked.txt", "{triangle}direction 1 0\nshare 1/2 Ann\nshare 1/2 Bo")
     process =
       start_command(each("meadow.txt", "--decimal meadow.txt", "landlocked.txt", "--help", "-h"))
     process.close_output()
     expect process.wait_for_exit(1m) == 3
-  })
-}
-
-// Runs the command, and holds all that it prints to the exact model. Returns whether it divided the
-// field.
-fn check_printout(job: Job) -> Bool {
-  (ran, expected) = (run_command("", input: job.input()), job.verdict())
-  counts = ["valid", "no land", "separate pieces", "road frontage", "room for a fence"].map(
-    ending => printed_count(ran.stdout, ending)
-  )
-  expect counts
-    == [expected.valid, expected.no_land, expected.in_pieces, expected.no_access, expected.no_room]
-  expect ran.stdout.contains("\nTried {counts.sum().with_commas()} division") and ran.stderr == ""
-  expect ran.stdout.ends_with(caveat) == (expected.winner is none and job.weights.size > 1)
-
-  (layout, _) = expected.winner else {
-    expect ran.exit_code == 1 and ran.stdout.starts_with("No valid division was found.\nTried ")
-    return false
-  }
-
-  expect ran.exit_code == 0 and check_printed_division(job, ran.stdout) == layout
-  true
-}
-
-test "what's printed for a surveyed paddock is what its fences give" with scenarios {
-  set_time_limit(120s)
-  with_tool(() => { expect check_printout(paddock([6, 5, 4, 3, 2, 1])) })
-}
-
-test "and for any surveyed field" (seed: u64) with scenarios {
-  set_time_limit(120s)
-  with_tool(() => { _ = check_printout(Job.random(seed, 1 + Int(seed % 3))) })
-}
-
-test "and for fields of which many can be divided, and many can't" with scenarios {
-  set_time_limit(120s)
-  with_tool(() => {
-    divided = List.filled_by(80, seed => check_printout(Job.random(u64(1000 + seed), 2 + seed % 3)))
-    expect 20 < divided.count(was_divided => was_divided) < 70
-  })
-}
-
-test "and for fields with sites, many of which move a fence or leave it no room" with scenarios {
-  set_time_limit(120s)
-  jobs = List.filled_by(200, seed => Job.random_with_sites(u64(seed), 2 + seed % 2))
-  with_tool(() => {
-    var moved = 0, cramped = 0
-    for job in jobs {
-      verdict = job.verdict()
-      if check_printout(job) and verdict.pins_tried > 0 { moved += 1 }
-      if verdict.no_room > 0 { cramped += 1 }
-    }
-
-    expect moved > 15 and cramped > 10
-  })
-}
-
-// Runs the command with and without `--decimal`. Returns whether an area had to be rounded the
-// other way.
-fn check_decimals(job: Job) -> Bool {
-  in_full = run_command("", input: job.input())
-  ran = run_command("--decimal", input: job.input())
-  if in_full.exit_code != 0 {
-    expect ran == in_full
-    return false
-  }
-
-  expect ran.exit_code == 0 and ran.stderr == ""
-  _ = check_printed_division(job, in_full.stdout)
-  check_printed_decimals(in_full.stdout, ran.stdout)
-}
-
-test "--decimal only rounds the figures, on any surveyed field" (seed: u64) with scenarios {
-  set_time_limit(120s)
-  with_tool(() => {
-    _ = check_decimals(Job.random_with_sites(seed, 1 + Int(seed % 4)))
-  })
-}
-
-test "and on fields where many areas have to be rounded the other way" with scenarios {
-  set_time_limit(120s)
-  with_tool(() => {
-    moved = List.filled_by(30, at => check_decimals(paddock([1 + at, 7, 5, 2 + at % 3])))
-    expect 5 < moved.count(was_moved => was_moved) < 25
-  })
-}
-
-test "an exact share shows one area, even where that's rounded the other way" with scenarios {
-  set_time_limit(120s)
-  is_nudged = each(false, true)
-  jobs = List.filled_by(60, seed => Job.with_exact_shares(u64(seed), 3 + seed % 2, is_nudged))
-  with_tool(() => {
-    expect jobs.map(job => check_decimals(job)).count(was_moved => was_moved) > 10
   })
 }

@@ -35,13 +35,13 @@ test "parts whose nearest hundredths add up are left at those" {
   expect parts_of([125, 432, 443], 1000) == [13, 43, 44]
 }
 
-test "otherwise the parts nearest to halfway go the other way" {
+test "if the nearest hundredths don't add up, the parts nearest to halfway go the other way" {
   expect parts_of([333, 334, 333], 1000) == [33, 34, 33]
   expect parts_of([337, 337, 326], 1000) == [34, 34, 32]
   expect parts_of([1638, 1641, 1640, 1644, 1637, 1800], 10_000) == [16, 17, 16, 17, 16, 18]
 }
 
-test "and of those that are equally near, the first" {
+test "of parts that are equally near to halfway, the first goes the other way" {
   expect parts_of([7, 9], 8) == [87, 113]
   expect parts_of([1, 1, 1], 3) == [34, 33, 33]
   expect parts_of([1, 1, 1, 1, 1, 1], 6) == [16, 16, 17, 17, 17, 17]

@@ -187,9 +187,11 @@ fn compare_with_model(seed: u64, share_count: Int, most_sites: Int = 0) -> Outco
   expected
 }
 
-test "the search agrees with the model" (seed: u64) { _ = compare_with_model(seed, each(1..=3)) }
+test "the search agrees with the float model on any small field" (seed: u64) {
+  _ = compare_with_model(seed, each(1..=3))
+}
 
-test "it agrees on fields that between them give every verdict" {
+test "the search agrees with the float model on fields that give rejections and ties" {
   set_time_limit(120s)
   outcomes = List.filled_by(600, seed => compare_with_model(u64(seed), 2 + seed % 3))
   expect outcomes.count(outcome => outcome.valid > 0) > 100
@@ -201,18 +203,18 @@ test "it agrees on fields that between them give every verdict" {
   expect outcomes.count(outcome => outcome.deciding_places.has(2)) > 10
 }
 
-test "it agrees for five and six shares" {
+test "the search agrees with the float model for five and six shares" {
   set_time_limit(120s)
   outcomes = List.filled_by(12, seed => compare_with_model(u64(seed), 5 + seed % 2))
   expect outcomes.any(outcome => outcome.valid > 0)
 }
 
-test "it agrees when there are sites" (seed: u64) {
+test "the search agrees with the float model on any small field with sites" (seed: u64) {
   set_time_limit(120s)
   _ = compare_with_model(seed, 1 + Int(seed % 3), most_sites: 4)
 }
 
-test "and on fields whose sites pin several fences, or leave no room" {
+test "the search agrees with the float model where sites pin several fences, or leave no room" {
   set_time_limit(120s)
   outcomes = List.filled_by(900, seed => compare_with_model(u64(seed), 2 + seed % 3, most_sites: 4))
   expect outcomes.count(outcome => outcome.valid > 0 and outcome.most_pinned > 0) > 40
@@ -221,7 +223,7 @@ test "and on fields whose sites pin several fences, or leave no room" {
   expect outcomes.count(outcome => outcome.is_tied and outcome.most_pinned > 0) > 10
 }
 
-test "and with sites among five and six shares" {
+test "the search agrees with the float model for five and six shares with sites" {
   set_time_limit(120s)
   outcomes = List.filled_by(8, seed => compare_with_model(u64(seed), 5 + seed % 2, most_sites: 4))
   expect outcomes.any(outcome => outcome.valid > 0 and outcome.most_pinned > 1)
@@ -271,7 +273,7 @@ test "the order of the shares and directions never changes the amounts" (seed: u
   _ = check_other_orders(seed, 2 + Int(seed % 3))
 }
 
-test "nor does it when there are sites" (seed: u64) {
+test "with sites, the order of the shares and directions never changes the amounts" (seed: u64) {
   var rng = random.new(seed), steps: List<(Int, Int)> = [(0, 1), (1, 0), (1, 1)]
   corners = random_corners(edit rng, 40)
   field = field_of(corners, List.filled_by(corners.size, at => at))
@@ -286,7 +288,7 @@ test "nor does it when there are sites" (seed: u64) {
   expect amounts(Request { ..request, shares, directions }) == amounts(request)
 }
 
-test "nor does it on fields of which most can be divided, among up to six growers" {
+test "the order of up to six shares changes no amount, on fields that can mostly be divided" {
   set_time_limit(120s)
   divided = List.filled_by(50, seed => check_other_orders(u64(seed), 2 + seed % 5))
   expect divided.count(was_divided => was_divided) > 25

@@ -22,7 +22,7 @@ test "a fence may not touch a site or pass between its points" {
     == [0, 1, 2, 10, 12]
 }
 
-test "it may stand at exactly the clearance, but no nearer" {
+test "a fence may stand at exactly the clearance, but no nearer" {
   well = [site_of([(6, 0)])]
   expect upright(well, Fraction.of(4)).unbarred() == [0, 1, 2, 10, 11, 12]
   expect upright(well, Fraction.of(4_000_001, 1_000_000)).unbarred() == [0, 1, 11, 12]

@@ -177,16 +177,16 @@ pub fn paddock(weights: [Int]) -> Job {
   }
 }
 
-test "a surveyed paddock is divided exactly as the model divides it" {
+test "the search agrees with the exact model on the paddock" {
   expect compare_with_model(paddock(each([1, 1], [3, 2, 1], [7, 5, 5, 2]))).valid > 0
 }
 
-test "so is any surveyed field" (seed: u64) {
+test "the search agrees with the exact model on any large field" (seed: u64) {
   set_time_limit(120s)
   _ = compare_with_model(Job.random(seed, 1 + Int(seed % 3)))
 }
 
-test "so are fields that between them give every verdict but no land" {
+test "the search agrees with the exact model where shares are in pieces or lack frontage" {
   set_time_limit(120s)
   verdicts = List.filled_by(120, seed => compare_with_model(Job.random(u64(seed), 2 + seed % 2)))
   expect verdicts.count(verdict => verdict.valid > 0) > 20
@@ -194,7 +194,7 @@ test "so are fields that between them give every verdict but no land" {
   expect verdicts.count(verdict => verdict.no_access > 0) > 20
 }
 
-test "so is any surveyed field with sites" (seed: u64) {
+test "the search agrees with the exact model on any large field with sites" (seed: u64) {
   set_time_limit(120s)
   _ = compare_with_model(Job.random_with_sites(seed, 1 + Int(seed % 3)))
 }
