@@ -1,6 +1,6 @@
 import ./division { Share }
 import ./fixtures { direction_of, division_of, field_of, triangle, whole }
-import ./model { orders }
+import ./model_terms { orders }
 
 // The growers are those that `division_of` gives, in the same order.
 fn contest_among(count: Int) -> Contest {

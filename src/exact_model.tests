@@ -3,18 +3,18 @@
 // that it shares with the program is the arithmetic of fractions, which is proved.
 import ./fixtures { whole }
 import ./fraction { Fraction, total }
-import ./model { Landmark, Layout, orders }
+import ./model_terms { Layout, Site, orders }
 
 pub data Place { x: Fraction, y: Fraction }
 
 type Segment { from: Place, to: Place, is_road: Bool = false }
 
 // The fences are the lines `a * x + b * y = position`, for `normal = (a, b)`.
-pub data Survey {
+pub data Land {
   corners: List<(Int, Int)>,
   roads: List<Int>,
   normal: (Int, Int),
-  landmarks: List<Landmark>,
+  sites: List<Site>,
   clearance: Fraction,
 }
 
@@ -29,28 +29,26 @@ fn absolute(a: Fraction) -> Fraction {
 fn Place.weighted(self, a: Int, b: Int) -> Fraction { @x.times(whole(a)).add(@y.times(whole(b))) }
 
 // How far a place is past the line at `position`, and how far it is along that line.
-fn Survey.past(self, position: Int, place: Place) -> Fraction {
+fn Land.past(self, position: Int, place: Place) -> Fraction {
   place.weighted(@normal.0, @normal.1).sub(Fraction.of(position))
 }
 
-fn Survey.along(self, place: Place) -> Fraction { place.weighted(-@normal.1, @normal.0) }
+fn Land.along(self, place: Place) -> Fraction { place.weighted(-@normal.1, @normal.0) }
 
-fn Survey.boundary(self) -> List<Place> {
+fn Land.boundary(self) -> List<Place> {
   @corners.map(((x, y)) => Place { x: Fraction.of(x), y: Fraction.of(y) })
 }
 
-fn Survey.edge(self, at: Int) -> Segment {
+fn Land.edge(self, at: Int) -> Segment {
   boundary = @boundary()
   Segment { from: boundary[at], to: boundary[(at + 1) % boundary.size], is_road: @roads.has(at) }
 }
 
 // The position of each corner, in order round the field.
-pub fn Survey.positions(self) -> List<Int> {
-  @corners.map(((x, y)) => @normal.0 * x + @normal.1 * y)
-}
+pub fn Land.positions(self) -> List<Int> { @corners.map(((x, y)) => @normal.0 * x + @normal.1 * y) }
 
 // Where the line through two places meets the line at `position`.
-fn Survey.crossing(self, from: Place, to: Place, position: Int) -> Place {
+fn Land.crossing(self, from: Place, to: Place, position: Int) -> Place {
   (start, end) = (@past(position, from), @past(position, to))
   Place {
     x: quotient(to.x.mul(start).sub(from.x.mul(end)), start.sub(end)),
@@ -65,10 +63,10 @@ fn enclosed_area(outline: [Place]) -> Fraction {
   }))).over(whole(2))
 }
 
-pub fn Survey.area(self) -> Fraction { enclosed_area(@boundary()) }
+pub fn Land.area(self) -> Fraction { enclosed_area(@boundary()) }
 
 // Clips the boundary by Sutherland and Hodgman's method.
-fn Survey.area_behind(self, position: Int) -> Fraction {
+fn Land.area_behind(self, position: Int) -> Fraction {
   boundary = @boundary()
   var outline = List<Place>()
   for at, one in boundary {
@@ -84,7 +82,7 @@ fn Survey.area_behind(self, position: Int) -> Fraction {
 // A trapezoid of land, between two lines that have no corner between them.
 type Tile { floor: Segment, ceiling: Segment }
 
-fn Survey.tiles(self, from: Int, to: Int) -> List<Tile> {
+fn Land.tiles(self, from: Int, to: Int) -> List<Tile> {
   positions = @positions()
   var parts = List<Segment>()
   for at, start in positions {
@@ -108,14 +106,14 @@ fn Tile.back(self) -> Segment { Segment { from: @floor.from, to: @ceiling.from }
 fn Tile.front(self) -> Segment { Segment { from: @floor.to, to: @ceiling.to } }
 
 // What two segments of one fence line have in common, if it's more than a point.
-fn Survey.overlap(self, one: Segment, other: Segment) -> Segment? {
+fn Land.overlap(self, one: Segment, other: Segment) -> Segment? {
   from = if @along(one.from).is_below(@along(other.from)) { other.from } else { one.from }
   to = if @along(one.to).is_below(@along(other.to)) { one.to } else { other.to }
   if @along(from).is_below(@along(to)) { Segment { from, to } } else { none }
 }
 
 // Both ends of each border between two tiles, along the line at `position`.
-pub fn Survey.fence_ends(self, position: Int) -> List<Place> {
+pub fn Land.fence_ends(self, position: Int) -> List<Place> {
   var ends = List<Place>()
   for one in @tiles(position - 1, position) {
     for next in @tiles(position, position + 1) {
@@ -129,7 +127,7 @@ pub fn Survey.fence_ends(self, position: Int) -> List<Place> {
 }
 
 // The roads that lie along the line at `position`, where they border `side`.
-fn Survey.roads_beside(self, side: Segment, position: Int) -> List<Segment> {
+fn Land.roads_beside(self, side: Segment, position: Int) -> List<Segment> {
   @roads
     .map(at => @edge(at))
     .filter(road => [road.from, road.to].all(end => @past(position, end).sign() == 0))
@@ -151,7 +149,7 @@ fn Segment.length(self) -> Fraction {
 pub data Parcel { area: Fraction, road: Fraction, pieces: Int }
 
 // Measures the land between two positions.
-pub fn Survey.parcel(self, from: Int, to: Int) -> Parcel {
+pub fn Land.parcel(self, from: Int, to: Int) -> Parcel {
   if from >= to {
     return Parcel { area: Fraction.of(0), road: Fraction.of(0), pieces: 0 }
   }
@@ -186,7 +184,7 @@ pub fn Survey.parcel(self, from: Int, to: Int) -> Parcel {
 }
 
 // The positions at most one step from where exactly `area` would be behind the fence.
-fn Survey.positions_near(self, area: Fraction) -> List<Int> {
+fn Land.positions_near(self, area: Fraction) -> List<Int> {
   positions = @positions().sorted()
   var low = positions[0], stride = positions[positions.size - 1] - low
   while stride > 0 {
@@ -201,39 +199,39 @@ fn Survey.positions_near(self, area: Fraction) -> List<Int> {
     )
 }
 
-pub fn Survey.positions_of(self, landmark: Landmark) -> List<Int> {
-  landmark.points.map(((x, y)) => @normal.0 * x + @normal.1 * y)
+pub fn Land.positions_of(self, site: Site) -> List<Int> {
+  site.points.map(((x, y)) => @normal.0 * x + @normal.1 * y)
 }
 
 // Whether a line that's `steps` positions from a point misses it, and by at least the clearance.
-pub fn Survey.is_clear(self, steps: Int) -> Bool {
+pub fn Land.is_clear(self, steps: Int) -> Bool {
   square = Fraction.of(steps).times(whole(steps)).over(whole(@normal.0.pow(2) + @normal.1.pow(2)))
   steps != 0 and not square.is_below(@clearance.mul(@clearance))
 }
 
 // `behind` has the numbers of the shares on the fence's lower side.
-fn Survey.bars(self, position: Int, behind: [Int]) -> Bool {
-  @landmarks.any(landmark => {
-    steps = @positions_of(landmark).map(point => position - point)
+fn Land.bars(self, position: Int, behind: [Int]) -> Bool {
+  @sites.any(site => {
+    steps = @positions_of(site).map(point => position - point)
     steps.any(each => not @is_clear(each) or each.sign() != steps[0].sign())
-      or (landmark.keeper is some(keeper) and behind.has(keeper) != (steps[0] > 0))
+      or (site.keeper is some(keeper) and behind.has(keeper) != (steps[0] > 0))
   })
 }
 
 // The positions that only just clear some point. Any unbarred one beside a barred one is among
 // them.
-fn Survey.narrow_misses(self) -> List<Int> {
+fn Land.narrow_misses(self) -> List<Int> {
   var steps = 0
   for bit in reverse 0..50 {
     if not @is_clear(steps + (1 << bit)) { steps += 1 << bit }
   }
 
-  @landmarks
-    .flat_map(landmark => @positions_of(landmark))
+  @sites
+    .flat_map(site => @positions_of(site))
     .flat_map(point => [point - steps - 1, point + steps + 1])
 }
 
-pub data Verdict {
+pub data Outcome {
   valid: Int = 0,
   no_land: Int = 0,
   in_pieces: Int = 0,
@@ -246,7 +244,7 @@ pub data Verdict {
 // One direction, with what has been measured so far, and the order of the shares that's being
 // tried.
 type Trial {
-  survey: Survey,
+  land: Land,
   frontage: Fraction,
   narrow_misses: List<Int>,
   parcels: Map<(Int, Int), Parcel> = Map(),
@@ -256,7 +254,7 @@ type Trial {
 }
 
 fn Trial.parcel(edit self, from: Int, to: Int) -> Parcel {
-  @parcels.get_or_insert_by((from, to), () => @survey.parcel(from, to))
+  @parcels.get_or_insert_by((from, to), () => @land.parcel(from, to))
 }
 
 // Each grower's area, if those between one pin and the next are all equally short.
@@ -274,19 +272,19 @@ fn Trial.aimed_areas(edit self, pins: Map<Int, Int>) -> List<Fraction> {
 }
 
 // Tries every order of `weights`, with the fences where aiming and pinning put them.
-pub fn Verdict.try_all(edit self, survey: Survey, weights: [Int], frontage: Fraction) {
-  positions = survey.positions().sorted()
+pub fn Outcome.try_all(edit self, land: Land, weights: [Int], frontage: Fraction) {
+  positions = land.positions().sorted()
   ends = Map.of_pairs([(0, positions[0]), (weights.size, positions[positions.size - 1])])
-  var trial = Trial { survey, frontage, narrow_misses: survey.narrow_misses() }
+  var trial = Trial { land, frontage, narrow_misses: land.narrow_misses() }
   for order in orders(List.filled_by(weights.size, at => at)) {
     trial.order = order
-    trial.agreed = order.map(share => survey.area().mul(Fraction.of(weights[share], weights.sum())))
+    trial.agreed = order.map(share => land.area().mul(Fraction.of(weights[share], weights.sum())))
     @try_pins(edit trial, ends)
   }
 }
 
 // `pins` has the position of each pinned line, by its number.
-fn Verdict.try_pins(edit self, edit trial: Trial, pins: Map<Int, Int>) {
+fn Outcome.try_pins(edit self, edit trial: Trial, pins: Map<Int, Int>) {
   areas = trial.aimed_areas(pins)
   if areas.any(area => area.sign() <= 0) {
     @no_land += 1
@@ -301,10 +299,10 @@ fn Verdict.try_pins(edit self, edit trial: Trial, pins: Map<Int, Int>) {
     }
 
     (area, behind) = (total(areas[..fence]), trial.order[..fence])
-    near = trial.places.get_or_insert_by("{area}", () => trial.survey.positions_near(area))
-    stops = near.filter(position => not trial.survey.bars(position, behind))
+    near = trial.places.get_or_insert_by("{area}", () => trial.land.positions_near(area))
+    stops = near.filter(position => not trial.land.bars(position, behind))
     if stops.is_empty() {
-      open = trial.narrow_misses.filter(position => not trial.survey.bars(position, behind))
+      open = trial.narrow_misses.filter(position => not trial.land.bars(position, behind))
       if open.is_empty() { @no_room += 1 }
       for side in [open.filter(at => at > near[0]).min(), open.filter(at => at < near[0]).max()] {
         var more = copy pins
@@ -321,12 +319,12 @@ fn Verdict.try_pins(edit self, edit trial: Trial, pins: Map<Int, Int>) {
 
   for lines in layouts {
     plots = List.filled_by(areas.size, at => trial.parcel(lines[at], lines[at + 1]))
-    layout = Layout { normal: trial.survey.normal, order: trial.order, lines }
+    layout = Layout { normal: trial.land.normal, order: trial.order, lines }
     @judge(layout, plots, trial.agreed, trial.frontage)
   }
 }
 
-fn Verdict.judge(
+fn Outcome.judge(
   edit self,
   layout: Layout,
   plots: [Parcel],

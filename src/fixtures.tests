@@ -5,7 +5,7 @@ import ./direction { Direction }
 import ./division { Division, Line, Plot, Share, Terms }
 import ./field { Field, Point }
 import ./fraction { Fraction }
-import ./model { Landmark }
+import ./model_terms { Site }
 import ./sweep { Sweep }
 
 pub const triangle: List<(Int, Int)> = [(0, 0), (6, 0), (0, 3)]
@@ -47,14 +47,14 @@ pub fn random_corners(edit rng: random.Rng, size: Int) -> List<(Int, Int)> {
 }
 
 // Up to `most` sites, of which about a third are kept. Some of their points are on the boundary.
-pub fn random_landmarks(
+pub fn random_sites(
   edit rng: random.Rng,
   corners: [(Int, Int)],
   share_count: Int,
   most: Int,
-) -> List<Landmark> {
+) -> List<Site> {
   field = field_of(corners)
-  var landmarks = List<Landmark>()
+  var sites = List<Site>()
   for _ in 0..rng.below(most + 1) {
     (one, other) = (corners[rng.below(corners.size)], corners[rng.below(corners.size)])
     part = rng.below(101)
@@ -65,10 +65,10 @@ pub fn random_landmarks(
     for _ in 0..rng.below(5) { points.push((x + rng.below(width), y + rng.below(width))) }
     points.retain(point => field.contains(Point.of(point.0, point.1)))
     keeper = if rng.below(3) == 0 { some(rng.below(share_count)) } else { none }
-    if not points.is_empty() { landmarks.push(Landmark { points, keeper }) }
+    if not points.is_empty() { sites.push(Site { points, keeper }) }
   }
 
-  landmarks
+  sites
 }
 
 pub fn direction_of(x: Int, y: Int) -> Direction {

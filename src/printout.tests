@@ -1,9 +1,9 @@
 // Reads what the program printed, as a grower would, and measures the field by the printed fences.
-import ./exact_model { Place, Survey }
+import ./exact_model { Place, Land }
 import ./fixtures { small, whole }
 import ./fraction { Fraction, total }
-import ./model { Layout }
-import ./surveys { Job }
+import ./model_terms { Layout }
+import ./jobs { Job }
 
 fn between(text: Str, before: Str, after: Str) -> Str {
   rest = text.cut_text(before).1 else panic("`{before}` isn't in `{text}`")
@@ -102,11 +102,11 @@ fn Row.read(line: Str) -> Row {
 }
 
 // Holds a row to the land between two positions.
-fn Row.check(self, job: Job, survey: Survey, from: Int, to: Int) {
-  parcel = survey.parcel(from, to)
+fn Row.check(self, job: Job, land: Land, from: Int, to: Int) {
+  parcel = land.parcel(from, to)
   expect @area.equals(parcel.area) and parcel.pieces == 1
   expect @part.equals(Fraction.of(job.weights[@share()], job.weights.sum()))
-  expect @agreed.equals(@part.mul(survey.area()))
+  expect @agreed.equals(@part.mul(land.area()))
   expect @surplus.equals(parcel.area.sub(@agreed))
 
   expect parcel.road.sign() > 0 and not parcel.road.is_below(job.frontage)
@@ -123,16 +123,16 @@ fn Row.share(self) -> Int {
 
 // Each site lies wholly in the plot of the grower printed for it, who is its keeper if it has one,
 // and no fence comes nearer than the clearance.
-fn check_sites(paragraph: Str, survey: Survey, rows: [Row], lines: [Int]) {
-  expect paragraph.lines().size == survey.landmarks.size
+fn check_sites(paragraph: Str, land: Land, rows: [Row], lines: [Int]) {
+  expect paragraph.lines().size == land.sites.size
   for at, line in paragraph.lines() {
-    landmark = survey.landmarks[at]
+    site = land.sites[at]
     plot = rows.find_where(row => line == "Site S{at} goes to {row.grower}")
       else panic("`{line}` doesn't give site {at} to a grower")
-    if landmark.keeper is some(share) { expect rows[plot].share() == share }
-    for position in survey.positions_of(landmark) {
+    if site.keeper is some(share) { expect rows[plot].share() == share }
+    for position in land.positions_of(site) {
       expect lines[plot] <= position <= lines[plot + 1]
-      expect lines[1..rows.size].all(fence => survey.is_clear(fence - position))
+      expect lines[1..rows.size].all(fence => land.is_clear(fence - position))
     }
   }
 }
@@ -142,31 +142,31 @@ pub fn check_printed_division(job: Job, output: Str) -> Layout {
   paragraphs = output.split_text("\n\n").list()
   rows = paragraphs[1].lines()[1..].map(line => Row.read(line))
   expect rows.map(row => row.share()).sorted() == List.filled_by(job.weights.size, at => at)
-  expect paragraphs.size == rows.size + if job.landmarks.is_empty() { 2 } else { 3 }
+  expect paragraphs.size == rows.size + if job.sites.is_empty() { 2 } else { 3 }
 
   fences = List.filled_by(rows.size - 1, at => Fence.read(paragraphs[at + 2], at + 1))
-  survey = job.survey(fences.first()?.normal else job.normals[0])
-  expect job.normals.has(survey.normal)
+  land = job.exact_land(fences.first()?.normal else job.normals[0])
+  expect job.normals.has(land.normal)
   for at, fence in fences {
-    expect fence.normal == survey.normal
+    expect fence.normal == land.normal
     expect fence.behind == rows[at].grower and fence.ahead == rows[at + 1].grower
     expect fence.ends.map(end => "{end.x} {end.y}")
-      == survey.fence_ends(fence.position).map(end => "{end.x} {end.y}")
+      == land.fence_ends(fence.position).map(end => "{end.x} {end.y}")
   }
 
-  corners = survey.positions().sorted()
+  corners = land.positions().sorted()
   var lines: List<Int> = [corners[0]]
   lines.append(fences.map(fence => fence.position) + [corners[corners.size - 1]])
-  for at, row in rows { row.check(job, survey, lines[at], lines[at + 1]) }
-  if not job.landmarks.is_empty() { check_sites(paragraphs[rows.size + 1], survey, rows, lines) }
+  for at, row in rows { row.check(job, land, lines[at], lines[at + 1]) }
+  if not job.sites.is_empty() { check_sites(paragraphs[rows.size + 1], land, rows, lines) }
 
-  expect exact(between(output, "Field area: ", "\n")).equals(survey.area())
-  expect total(rows.map(row => row.area)).equals(survey.area())
+  expect exact(between(output, "Field area: ", "\n")).equals(land.area())
+  expect total(rows.map(row => row.area)).equals(land.area())
 
   worst = exact(between(output, "Worst shortage: ", "\n")).neg()
   expect rows.any(row => row.surplus.equals(worst))
   expect rows.all(row => not row.surplus.is_below(worst))
-  Layout { normal: survey.normal, order: rows.map(row => row.share()), lines }
+  Layout { normal: land.normal, order: rows.map(row => row.share()), lines }
 }
 
 // Turns "2.5" into "2.50", and "2/3 ≈ 0.67" or "≈ 0.67" into "0.67".

@@ -3,12 +3,12 @@ import server/scenarios { run_command }
 import ./cases { caveat }
 import ./main { with_tool }
 import ./printout { check_printed_decimals, check_printed_division, printed_count }
-import ./surveys { Job, paddock }
+import ./jobs { Job, paddock }
 
 // Runs the command, and holds all that it prints to the exact model. Returns whether it divided the
 // field.
 fn check_printout(job: Job) -> Bool {
-  (ran, expected) = (run_command("", input: job.input()), job.verdict())
+  (ran, expected) = (run_command("", input: job.input()), job.exact_outcome())
   counts = ["valid", "no land", "separate pieces", "road frontage", "room for a fence"].map(
     ending => printed_count(ran.stdout, ending)
   )
@@ -52,9 +52,9 @@ test "what's printed agrees with the exact model where sites move a fence or lea
   with_tool(() => {
     var moved = 0, cramped = 0
     for job in jobs {
-      verdict = job.verdict()
-      if check_printout(job) and verdict.pins_tried > 0 { moved += 1 }
-      if verdict.no_room > 0 { cramped += 1 }
+      outcome = job.exact_outcome()
+      if check_printout(job) and outcome.pins_tried > 0 { moved += 1 }
+      if outcome.no_room > 0 { cramped += 1 }
     }
 
     expect moved > 15 and cramped > 10

@@ -1,9 +1,10 @@
 import random
 import ./field { Point }
 import ./fixtures {
-  direction_of, field_of, random_corners, random_landmarks, small, triangle, u_shape, whole,
+  direction_of, field_of, random_corners, random_sites, small, triangle, u_shape, whole,
 }
-import ./model { Land, Landmark, Outcome, Yard, tolerance }
+import ./float_model { Land, Outcome, Yard, tolerance }
+import ./model_terms
 import ./sites { Site }
 
 // The growers are named 0, 1, 2 and so on, and share the field in proportion to `weights`.
@@ -108,18 +109,18 @@ fn is_close(exact: Fraction, approximate: F64) -> Bool {
     and (value - approximate).abs() < tolerance
 }
 
-fn Request.with_sites(self, landmarks: [Landmark], take clearance: Fraction) -> Request {
-  all = landmarks.map(landmark => Site {
+fn Request.with_sites(self, sites: [model_terms.Site], take clearance: Fraction) -> Request {
+  all = sites.map(site => Site {
     name: "site",
-    points: landmark.points.map(((x, y)) => Point.of(x, y)),
-    keeper: landmark.keeper.map(share => "{share}"),
+    points: site.points.map(((x, y)) => Point.of(x, y)),
+    keeper: site.keeper.map(share => "{share}"),
   })
 
   Request { ..self, sites: Sites { all, clearance } }
 }
 
 // Divides a random field, and checks the winner and the counts against the model's.
-fn compare_with_model(seed: u64, share_count: Int, most_sites: Int = 0) -> Outcome {
+fn check_with_float_model(seed: u64, share_count: Int, most_sites: Int = 0) -> Outcome {
   var rng = random.new(seed), roads = List<Int>(), weights = List<Int>(), chosen = normals
   size = 4 + rng.below(9) + 3 * most_sites
   corners = random_corners(edit rng, size)
@@ -131,9 +132,8 @@ fn compare_with_model(seed: u64, share_count: Int, most_sites: Int = 0) -> Outco
   rng.shuffle(edit chosen)
   chosen.truncate(1 + rng.below(2))
   frontage = rng.below(5)
-  (landmarks, half_steps) =
-    (random_landmarks(edit rng, corners, share_count, most_sites), rng.below(4))
-  yard = Yard { landmarks, clearance: F64(half_steps) / 2.0 }
+  (sites, half_steps) = (random_sites(edit rng, corners, share_count, most_sites), rng.below(4))
+  yard = Yard { sites, clearance: F64(half_steps) / 2.0 }
 
   var expected = Outcome {}
   for normal in chosen {
@@ -141,7 +141,7 @@ fn compare_with_model(seed: u64, share_count: Int, most_sites: Int = 0) -> Outco
   }
 
   request = request_of(field_of(corners, roads), chosen.map(((a, b)) => (-b, a)), weights, frontage)
-  contest = divide(request.with_sites(landmarks, Fraction.of(half_steps, 2)))
+  contest = divide(request.with_sites(sites, Fraction.of(half_steps, 2)))
   expect contest.valid_count == expected.valid
   expect contest.rejected_count(:no_land) == expected.no_land
   expect contest.rejected_count(:in_pieces) == expected.in_pieces
@@ -164,15 +164,12 @@ fn compare_with_model(seed: u64, share_count: Int, most_sites: Int = 0) -> Outco
     expect chosen.has(normal) and plot.to.direction == best.plots[0].from.direction
 
     land = Land { corners, roads, normal }
-    measure = land.tiling().measure(small(plot.from.position), small(plot.to.position))
-    expect measure.pieces == 1 and measure.has_access(frontage)
-    expect is_close(plot.area, measure.area)
+    parcel = land.tiling().parcel(small(plot.from.position), small(plot.to.position))
+    expect parcel.pieces == 1 and parcel.has_access(frontage)
+    expect is_close(plot.area, parcel.area)
 
     scale = 1_000_000_000_000
-    expect is_close(
-      Fraction.of(small(plot.frontage.floor_times(whole(scale))), scale),
-      measure.road,
-    )
+    expect is_close(Fraction.of(small(plot.frontage.floor_times(whole(scale))), scale), parcel.road)
 
     var ends = List<Fraction>()
     for each in plot.to.stretches {
@@ -188,12 +185,12 @@ fn compare_with_model(seed: u64, share_count: Int, most_sites: Int = 0) -> Outco
 }
 
 test "the search agrees with the float model on any small field" (seed: u64) {
-  _ = compare_with_model(seed, each(1..=3))
+  _ = check_with_float_model(seed, each(1..=3))
 }
 
 test "the search agrees with the float model on fields that give rejections and ties" {
   set_time_limit(120s)
-  outcomes = List.filled_by(600, seed => compare_with_model(u64(seed), 2 + seed % 3))
+  outcomes = List.filled_by(600, seed => check_with_float_model(u64(seed), 2 + seed % 3))
   expect outcomes.count(outcome => outcome.valid > 0) > 100
   expect outcomes.count(outcome => outcome.no_land > 0) > 100
   expect outcomes.count(outcome => outcome.in_pieces > 0) > 100
@@ -205,18 +202,19 @@ test "the search agrees with the float model on fields that give rejections and 
 
 test "the search agrees with the float model for five and six shares" {
   set_time_limit(120s)
-  outcomes = List.filled_by(12, seed => compare_with_model(u64(seed), 5 + seed % 2))
+  outcomes = List.filled_by(12, seed => check_with_float_model(u64(seed), 5 + seed % 2))
   expect outcomes.any(outcome => outcome.valid > 0)
 }
 
 test "the search agrees with the float model on any small field with sites" (seed: u64) {
   set_time_limit(120s)
-  _ = compare_with_model(seed, 1 + Int(seed % 3), most_sites: 4)
+  _ = check_with_float_model(seed, 1 + Int(seed % 3), most_sites: 4)
 }
 
 test "the search agrees with the float model where sites pin several fences, or leave no room" {
   set_time_limit(120s)
-  outcomes = List.filled_by(900, seed => compare_with_model(u64(seed), 2 + seed % 3, most_sites: 4))
+  outcomes =
+    List.filled_by(900, seed => check_with_float_model(u64(seed), 2 + seed % 3, most_sites: 4))
   expect outcomes.count(outcome => outcome.valid > 0 and outcome.most_pinned > 0) > 40
   expect outcomes.count(outcome => outcome.most_pinned == 3) > 20
   expect outcomes.count(outcome => outcome.no_room > 0) > 20
@@ -225,7 +223,8 @@ test "the search agrees with the float model where sites pin several fences, or 
 
 test "the search agrees with the float model for five and six shares with sites" {
   set_time_limit(120s)
-  outcomes = List.filled_by(8, seed => compare_with_model(u64(seed), 5 + seed % 2, most_sites: 4))
+  outcomes =
+    List.filled_by(8, seed => check_with_float_model(u64(seed), 5 + seed % 2, most_sites: 4))
   expect outcomes.any(outcome => outcome.valid > 0 and outcome.most_pinned > 1)
 }
 
@@ -278,8 +277,8 @@ test "with sites, the order of the shares and directions never changes the amoun
   corners = random_corners(edit rng, 40)
   field = field_of(corners, List.filled_by(corners.size, at => at))
   weights = List.filled_by(2 + rng.below(3), _ => 1 + rng.below(3))
-  landmarks = random_landmarks(edit rng, corners, weights.size, 4)
-  request = request_of(field, steps, weights).with_sites(landmarks, Fraction.of(1))
+  sites = random_sites(edit rng, corners, weights.size, 4)
+  request = request_of(field, steps, weights).with_sites(sites, Fraction.of(1))
 
   var shares: List<Share> = copy request.shares
   rng.shuffle(edit shares)

@@ -1,11 +1,9 @@
-// Random fields as a surveyor would give them, and the program's answers beside the exact model's.
+// Fields to divide, in plain numbers that the program and the models can all be given.
 import random
-import ./exact_model { Survey, Verdict }
-import ./fixtures { random_corners, random_landmarks, small, whole }
+import ./exact_model { Land, Outcome }
+import ./fixtures { random_corners, random_sites }
 import ./fraction { Fraction }
-import ./input
-import ./model { Landmark }
-import ./search { divide }
+import ./model_terms { Site }
 
 // The growers are named G0, G1 and so on, and share the field in proportion to `weights`.
 pub data Job {
@@ -14,7 +12,7 @@ pub data Job {
   normals: List<(Int, Int)>,
   weights: List<Int>,
   frontage: Fraction,
-  landmarks: List<Landmark> = [],  // They're named S0, S1 and so on.
+  sites: List<Site> = [],  // They're named S0, S1 and so on.
   clearance: Fraction = Fraction.of(0),
 }
 
@@ -64,7 +62,7 @@ pub fn Job.random_with_sites(seed: u64, share_count: Int) -> Job {
   width = (job.corners[0].0 - job.corners[1].0).abs()
   Job {
     ..job,
-    landmarks: random_landmarks(edit rng, job.corners, share_count, 5),
+    sites: random_sites(edit rng, job.corners, share_count, 5),
     clearance: Fraction.of(rng.below(3) * rng.below(width + 1), 70),
   }
 }
@@ -109,55 +107,22 @@ pub fn Job.input(self) -> Text {
 
   for at, weight in @weights { text.add("share {weight}/{@weights.sum()} G{at}\n") }
   if @clearance.sign() > 0 { text.add("clearance {@clearance}\n") }
-  for at, landmark in @landmarks {
-    if landmark.keeper is some(share) { text.add("keep S{at} g{share}\n") }
-    text.add("site S{at} {landmark.points.map(((x, y)) => "{x} {y}").join(" ")}\n")
+  for at, site in @sites {
+    if site.keeper is some(share) { text.add("keep S{at} g{share}\n") }
+    text.add("site S{at} {site.points.map(((x, y)) => "{x} {y}").join(" ")}\n")
   }
 
   text
 }
 
-pub fn Job.survey(self, normal: (Int, Int)) -> Survey {
-  Survey { corners: @corners, roads: @roads, normal, landmarks: @landmarks, clearance: @clearance }
+pub fn Job.exact_land(self, normal: (Int, Int)) -> Land {
+  Land { corners: @corners, roads: @roads, normal, sites: @sites, clearance: @clearance }
 }
 
-pub fn Job.verdict(self) -> Verdict {
-  var verdict = Verdict {}
-  for normal in @normals { verdict.try_all(@survey(normal), @weights, @frontage) }
-  verdict
-}
-
-// Checks the counts, which division wins, and all of its measurements. Only an irrational frontage
-// isn't compared exactly, but to twenty places.
-fn compare_with_model(job: Job) -> Verdict {
-  (contest, expected) = (divide(input.parse(job.input())), job.verdict())
-  expect contest.valid_count == expected.valid
-  expect contest.rejected_count(:no_land) == expected.no_land
-  expect contest.rejected_count(:in_pieces) == expected.in_pieces
-  expect contest.rejected_count(:no_access) == expected.no_access
-  expect contest.rejected_count(:no_room) == expected.no_room
-  expect (contest.winner is none) == (expected.winner is none)
-
-  (some(best), some((layout, shortages))) = (contest.winner, expected.winner) else return expected
-  expect best.worst_shortage().equals(shortages[0])
-  expect best.list_shortages().map(each => "{each}") == shortages.map(each => "{each}")
-  expect best.plots.map(plot => plot.share.grower) == layout.order.map(share => "G{share}")
-
-  (survey, scale) = (job.survey(layout.normal), whole(10).pow(20))
-  for at, plot in best.plots {
-    (from, to) = (layout.lines[at], layout.lines[at + 1])
-    expect (small(plot.from.position), small(plot.to.position)) == (from, to)
-    expect (small(plot.to.direction.normal.x), small(plot.to.direction.normal.y)) == layout.normal
-
-    parcel = survey.parcel(from, to)
-    expect plot.area.equals(parcel.area)
-    expect plot.frontage.floor_times(scale) == parcel.road.times(scale).floor()
-    if plot.frontage.exact() is some(length) { expect length.equals(parcel.road) }
-    expect plot.to.stretches.flat_map(each => [each.from, each.to]).map(end => "{end.x} {end.y}")
-      == survey.fence_ends(to).map(end => "{end.x} {end.y}")
-  }
-
-  expected
+pub fn Job.exact_outcome(self) -> Outcome {
+  var outcome = Outcome {}
+  for normal in @normals { outcome.try_all(@exact_land(normal), @weights, @frontage) }
+  outcome
 }
 
 // It's in millimetres on a national grid, and its east and west edges run 13 east for 180 north.
@@ -175,31 +140,4 @@ pub fn paddock(weights: [Int]) -> Job {
     weights,
     frontage: Fraction.of(25_000),
   }
-}
-
-test "the search agrees with the exact model on the paddock" {
-  expect compare_with_model(paddock(each([1, 1], [3, 2, 1], [7, 5, 5, 2]))).valid > 0
-}
-
-test "the search agrees with the exact model on any large field" (seed: u64) {
-  set_time_limit(120s)
-  _ = compare_with_model(Job.random(seed, 1 + Int(seed % 3)))
-}
-
-test "the search agrees with the exact model where shares are in pieces or lack frontage" {
-  set_time_limit(120s)
-  verdicts = List.filled_by(120, seed => compare_with_model(Job.random(u64(seed), 2 + seed % 2)))
-  expect verdicts.count(verdict => verdict.valid > 0) > 20
-  expect verdicts.count(verdict => verdict.in_pieces > 0) > 20
-  expect verdicts.count(verdict => verdict.no_access > 0) > 20
-}
-
-test "the search agrees with the exact model on any large field with sites" (seed: u64) {
-  set_time_limit(120s)
-  _ = compare_with_model(Job.random_with_sites(seed, 1 + Int(seed % 3)))
-}
-
-test "a share too thin for one step gets no land in some of its places" {
-  verdict = compare_with_model(paddock([1, 1_000_000_000, 1_000_000_000]))
-  expect verdict.no_land > 0
 }

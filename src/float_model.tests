@@ -1,5 +1,6 @@
 // A slow model of the rules, in floating point, which shares no code with the program. It cuts the
 // field into tiles along every whole line, and finds a plot's pieces by joining tiles that touch.
+import ./model_terms { Layout, Site, orders }
 
 // On the small fields that the tests use, numbers that really differ do so by far more than this.
 pub const tolerance = 1e-9
@@ -105,9 +106,10 @@ pub fn Land.fence_ends(self, position: Int) -> List<F64> {
   ends
 }
 
-pub data Measure { area: F64, road: F64, pieces: Int }
+pub data Parcel { area: F64, road: F64, pieces: Int }
 
-pub fn Tiling.measure(self, from: Int, to: Int) -> Measure {
+// Measures the land between two positions.
+pub fn Tiling.parcel(self, from: Int, to: Int) -> Parcel {
   tiles = @tiles.filter(tile => from <= tile.strip < to)
   var piece_of = List.filled_by(tiles.size, at => at), area = 0.0, road = 0.0
   for i, one in tiles {
@@ -123,7 +125,7 @@ pub fn Tiling.measure(self, from: Int, to: Int) -> Measure {
     }
   }
 
-  Measure { area, road, pieces: Set.of(piece_of).size }
+  Parcel { area, road, pieces: Set.of(piece_of).size }
 }
 
 pub fn Tiling.area(self) -> F64 { @area_behind(@last) }
@@ -137,21 +139,8 @@ fn Tiling.area_behind(self, position: Int) -> F64 {
   area
 }
 
-pub fn Measure.has_access(self, frontage: Int) -> Bool {
+pub fn Parcel.has_access(self, frontage: Int) -> Bool {
   @road > tolerance and @road > F64(frontage) - tolerance
-}
-
-// The shares' numbers in order across the field, and the positions of the lines around them.
-pub data Layout { normal: (Int, Int), order: List<Int>, lines: List<Int> }
-
-// Of two equally fair layouts in one direction, the one with the smaller of these wins.
-fn Layout.precedence(self) -> List<(Int, Int)> {
-  List.filled_by(@order.size, at => (@order[at], @lines[at + 1]))
-}
-
-// Whether it wins a tie with a layout that was found earlier, perhaps in an earlier direction.
-pub fn Layout.wins_tie(self, earlier: Layout) -> Bool {
-  @normal == earlier.normal and @precedence() < earlier.precedence()
 }
 
 pub data Outcome {
@@ -167,21 +156,18 @@ pub data Outcome {
   deciding_places: Set<Int> = Set(),  // The places in that list that have settled a comparison.
 }
 
-// The keeper is a share's number.
-pub data Landmark { points: List<(Int, Int)>, keeper: Int? }
-
-pub data Yard { landmarks: List<Landmark> = [], clearance: F64 = 0.0 }
+pub data Yard { sites: List<Site> = [], clearance: F64 = 0.0 }
 
 // `behind` has the numbers of the shares on the fence's lower side.
 fn Yard.bars(self, normal: (Int, Int), position: Int, behind: [Int]) -> Bool {
-  @landmarks.any(landmark => {
-    gaps = landmark.points.map(
+  @sites.any(site => {
+    gaps = site.points.map(
       ((x, y)) => F64(position - normal.0 * x - normal.1 * y) / distance((0, 0), normal)
     )
 
     gaps.any(gap => gap == 0.0 or gap.abs() < @clearance - tolerance)
       or (gaps.any(gap => gap < 0.0) and gaps.any(gap => gap > 0.0))
-      or (landmark.keeper is some(keeper) and behind.has(keeper) != (gaps[0] > 0.0))
+      or (site.keeper is some(keeper) and behind.has(keeper) != (gaps[0] > 0.0))
   })
 }
 
@@ -260,7 +246,7 @@ fn Outcome.try_pins(edit self, trial: Trial, pins: Map<Int, Int>) {
 
 fn Outcome.try_one(edit self, tiling: Tiling, layout: Layout, agreed: [F64], frontage: Int) {
   lines = layout.lines
-  plots = List.filled_by(agreed.size, at => tiling.measure(lines[at], lines[at + 1]))
+  plots = List.filled_by(agreed.size, at => tiling.parcel(lines[at], lines[at + 1]))
   if plots.any(plot => plot.pieces == 0) {
     @no_land += 1
   } else if plots.any(plot => plot.pieces > 1) {
@@ -284,16 +270,4 @@ fn Outcome.try_one(edit self, tiling: Tiling, layout: Layout, agreed: [F64], fro
     @shortages = shortages
     @winner = layout
   }
-}
-
-pub fn orders(items: [Int]) -> List<List<Int>> {
-  if items.is_empty() { return [[]] }
-  var found = List<List<Int>>()
-  for at, item in items {
-    var rest = copy items
-    _ = rest.remove(at)
-    for order in orders(rest) { found.push(order + [item]) }
-  }
-
-  found
 }
