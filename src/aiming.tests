@@ -1,20 +1,10 @@
-import ./field { Point }
-import ./fixtures { direction_of, field_of, whole }
+import ./fixtures { direction_of, field_of, shares_of, site_of, whole }
 import ./sites { Site }
 
 // A rectangle 120 wide, in which every step of a fence moves 10.
 fn aimer_of(weights: [Int], sites: [Site] = []) -> Aimer {
-  shares = List.filled_by(weights.size, at => Share {
-    grower: "{at}",
-    part: Fraction.of(weights[at], weights.sum()),
-  })
-
   field = field_of([(0, 0), (120, 0), (120, 10), (0, 10)])
-  Aimer(Ground(field, shares, Sites { all: sites }, direction_of(0, 1)))
-}
-
-fn barn(west: Int, east: Int, keeper: Text? = none) -> Site {
-  Site { name: "barn", points: [Point.of(west, 1), Point.of(east, 2)], keeper }
+  Aimer(Ground(field, shares_of(weights), Sites { all: sites }, direction_of(0, 1)))
 }
 
 // `pinned` has the numbers of some fences, each with its position.
@@ -43,16 +33,19 @@ test "equal shortages may leave a small share no land, and so does a pin at or p
 }
 
 test "a fence keeps those of its positions that aren't barred" {
-  var aimer = aimer_of([1, 1], [barn(60, 60)])
+  var aimer = aimer_of([1, 1], [site_of([(60, 1), (60, 2)])])
   expect aimer.step([0, 1]) == "combine([[0], [59, 61], [120]])"
 }
 
 test "the first fence whose positions are all barred is pinned, on each side that has room" {
-  var aimer = aimer_of([1, 1, 1], [barn(35, 50), barn(70, 85), barn(86, 120)])
+  var aimer = aimer_of(
+    [1, 1, 1],
+    [site_of([(35, 1), (50, 2)]), site_of([(70, 1), (85, 2)]), site_of([(86, 1), (120, 2)])],
+  )
   expect aimer.step([0, 1, 2]) == "pin(1, [34, 51])"
   expect aimer.step([0, 1, 2], [(1, 34)]) == "pin(2, [69, 121])"
 
-  aimer = aimer_of([1, 1, 1], [barn(90, 95, "0"), barn(10, 12, "1")])
+  aimer = aimer_of([1, 1, 1], [site_of([(90, 1), (95, 2)], "0"), site_of([(10, 1), (12, 2)], "1")])
   expect aimer.step([0, 1, 2]) == "pin(1, [])"
   expect aimer.step([1, 0, 2]) == "pin(2, [96])"
   expect aimer.step([2, 1, 0]) == "pin(1, [9])"

@@ -1,11 +1,11 @@
-// Fields that several tests use.
+// The fields, shares and sites that several tests use.
 import big { Integer }
 import random
 import ./direction { Direction }
 import ./division { Division, Line, Plot, Share, Terms }
 import ./field { Field, Point }
 import ./fraction { Fraction }
-import ./model_terms { Site }
+import ./sites { Site }
 import ./sweep { Sweep }
 
 pub const triangle: List<(Int, Int)> = [(0, 0), (6, 0), (0, 3)]
@@ -46,33 +46,20 @@ pub fn random_corners(edit rng: random.Rng, size: Int) -> List<(Int, Int)> {
   corners.map(((x, y)) => (x + east, y + north))
 }
 
-// Up to `most` sites, of which about a third are kept. Some of their points are on the boundary.
-pub fn random_sites(
-  edit rng: random.Rng,
-  corners: [(Int, Int)],
-  share_count: Int,
-  most: Int,
-) -> List<Site> {
-  field = field_of(corners)
-  var sites = List<Site>()
-  for _ in 0..rng.below(most + 1) {
-    (one, other) = (corners[rng.below(corners.size)], corners[rng.below(corners.size)])
-    part = rng.below(101)
-    (x, y) = (one.0 + (other.0 - one.0) * part / 100, one.1 + (other.1 - one.1) * part / 100)
-    width = 2 + ((other.0 - one.0).abs() + (other.1 - one.1).abs()) / 5
-
-    var points: List<(Int, Int)> = [(x, y)]
-    for _ in 0..rng.below(5) { points.push((x + rng.below(width), y + rng.below(width))) }
-    points.retain(point => field.contains(Point.of(point.0, point.1)))
-    keeper = if rng.below(3) == 0 { some(rng.below(share_count)) } else { none }
-    if not points.is_empty() { sites.push(Site { points, keeper }) }
-  }
-
-  sites
-}
-
 pub fn direction_of(x: Int, y: Int) -> Direction {
   Direction.along(Point.of(x, y)) else panic("a test's direction goes somewhere")
+}
+
+// The growers are named 0, 1, 2 and so on, and share the field in proportion to `weights`.
+pub fn shares_of(weights: [Int]) -> List<Share> {
+  List.filled_by(weights.size, at => Share {
+    grower: "{at}",
+    part: Fraction.of(weights[at], weights.sum()),
+  })
+}
+
+pub fn site_of(points: [(Int, Int)], keeper: Text? = none) -> Site {
+  Site { name: "site", points: points.map(((x, y)) => Point.of(x, y)), keeper }
 }
 
 // Shares the field equally among the plots between the lines at `positions`.

@@ -1,7 +1,8 @@
 // Fields to divide, in plain numbers that the program and the models can all be given.
 import random
 import ./exact_model { Land, Outcome }
-import ./fixtures { random_corners, random_sites }
+import ./field { Point }
+import ./fixtures { field_of, random_corners }
 import ./fraction { Fraction }
 import ./model_terms { Site }
 
@@ -14,6 +15,31 @@ pub data Job {
   frontage: Fraction,
   sites: List<Site> = [],  // They're named S0, S1 and so on.
   clearance: Fraction = Fraction.of(0),
+}
+
+// Up to `most` sites, of which about a third are kept. Some of their points are on the boundary.
+pub fn random_sites(
+  edit rng: random.Rng,
+  corners: [(Int, Int)],
+  share_count: Int,
+  most: Int,
+) -> List<Site> {
+  field = field_of(corners)
+  var sites = List<Site>()
+  for _ in 0..rng.below(most + 1) {
+    (one, other) = (corners[rng.below(corners.size)], corners[rng.below(corners.size)])
+    part = rng.below(101)
+    (x, y) = (one.0 + (other.0 - one.0) * part / 100, one.1 + (other.1 - one.1) * part / 100)
+    width = 2 + ((other.0 - one.0).abs() + (other.1 - one.1).abs()) / 5
+
+    var points: List<(Int, Int)> = [(x, y)]
+    for _ in 0..rng.below(5) { points.push((x + rng.below(width), y + rng.below(width))) }
+    points.retain(point => field.contains(Point.of(point.0, point.1)))
+    keeper = if rng.below(3) == 0 { some(rng.below(share_count)) } else { none }
+    if not points.is_empty() { sites.push(Site { points, keeper }) }
+  }
+
+  sites
 }
 
 // Points east, or else due north, and its parts have no common factor.

@@ -1,13 +1,12 @@
 import random
-import ./field { Point }
 import ./fixtures {
-  direction_of, field_of, random_corners, random_sites, small, triangle, u_shape, whole,
+  direction_of, field_of, random_corners, shares_of, site_of, small, triangle, u_shape, whole,
 }
 import ./float_model { Land, Outcome, Yard, tolerance }
+import ./jobs { random_sites }
 import ./model_terms
 import ./sites { Site }
 
-// The growers are named 0, 1, 2 and so on, and share the field in proportion to `weights`.
 fn request_of(
   take field: Field,
   steps: [(Int, Int)],
@@ -17,10 +16,7 @@ fn request_of(
   Request {
     field,
     directions: steps.map(((x, y)) => direction_of(x, y)),
-    shares: List.filled_by(weights.size, at => Share {
-      grower: "{at}",
-      part: Fraction.of(weights[at], weights.sum()),
-    }),
+    shares: shares_of(weights),
     least_frontage: Fraction.of(frontage),
   }
 }
@@ -73,31 +69,27 @@ test "all 720 orders of six shares are tried, with three places for each exact f
   expect contest.valid_count == 720 * 3.pow(5)
 }
 
-// Three growers share a strip 120 wide, and each site is a wall from one x to another.
-fn strip_with(walls: [(Int, Int, Text?)]) -> Request {
-  all = walls.map(((west, east, keeper)) => Site {
-    name: "wall",
-    points: [Point.of(west, 1), Point.of(east, 1)],
-    keeper,
-  })
-
+// Three growers share a strip 120 wide equally.
+fn strip_with(all: [Site]) -> Request {
   field = field_of([(0, 0), (120, 0), (120, 2), (0, 2)], [0])
   Request { ..request_of(field, [(0, 1)], [1, 1, 1]), sites: Sites { all } }
 }
 
 test "a barred fence is tried on both sides of the site, and the others are aimed again" {
-  request = strip_with([(33, 51, none)])
+  request = strip_with([site_of([(33, 1), (51, 1)])])
   expect layout(request) == "0..52 1..86 2..120"
   expect divide(request).valid_count == 6 * 2 * 3
 }
 
 test "a tie goes by the first plot that differs, and not by the order of the shares alone" {
   // The order 0, 1, 2 is tried first and is just as fair, but with its fences at 44 and 84.
-  expect layout(strip_with([(37, 43, none), (77, 83, "1")])) == "0..36 2..76 1..120"
+  request = strip_with([site_of([(37, 1), (43, 1)]), site_of([(77, 1), (83, 1)], "1")])
+  expect layout(request) == "0..36 2..76 1..120"
 }
 
 test "an order that leaves no room, or no land, is counted once" {
-  contest = divide(strip_with([(10, 12, "0"), (119, 120, "1")]))
+  sites = [site_of([(10, 1), (12, 1)], "0"), site_of([(119, 1), (120, 1)], "1")]
+  contest = divide(strip_with(sites))
   expect contest.valid_count == 9 + 2
   expect (contest.rejected_count(:no_land), contest.rejected_count(:no_room)) == (1, 3)
 }
@@ -110,12 +102,7 @@ fn is_close(exact: Fraction, approximate: F64) -> Bool {
 }
 
 fn Request.with_sites(self, sites: [model_terms.Site], take clearance: Fraction) -> Request {
-  all = sites.map(site => Site {
-    name: "site",
-    points: site.points.map(((x, y)) => Point.of(x, y)),
-    keeper: site.keeper.map(share => "{share}"),
-  })
-
+  all = sites.map(site => site_of(site.points, site.keeper.map(share => "{share}")))
   Request { ..self, sites: Sites { all, clearance } }
 }
 

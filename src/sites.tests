@@ -1,9 +1,5 @@
 import random
-import ./fixtures { direction_of, small, whole }
-
-fn site_of(points: [(Int, Int)], keeper: Text? = none) -> Site {
-  Site { name: "site", points: points.map(((x, y)) => Point.of(x, y)), keeper }
-}
+import ./fixtures { direction_of, site_of, small, whole }
 
 const ann: List<Share> = [Share { grower: "Ann", part: Fraction.of(1, 2) }]
 
