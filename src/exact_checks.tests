@@ -44,13 +44,12 @@ test "the search agrees with the exact model on the paddock" {
 
 test "the search agrees with the exact model on any large field" (seed: u64) {
   set_time_limit(120s)
-  _ = check_with_exact_model(Job.random(seed, 1 + Int(seed % 3)))
+  _ = check_with_exact_model(Job.large(seed, 1 + Int(seed % 3)))
 }
 
 test "the search agrees with the exact model where shares are in pieces or lack frontage" {
   set_time_limit(120s)
-  outcomes =
-    List.filled_by(120, seed => check_with_exact_model(Job.random(u64(seed), 2 + seed % 2)))
+  outcomes = List.filled_by(120, seed => check_with_exact_model(Job.large(u64(seed), 2 + seed % 2)))
   expect outcomes.count(outcome => outcome.valid > 0) > 20
   expect outcomes.count(outcome => outcome.in_pieces > 0) > 20
   expect outcomes.count(outcome => outcome.no_access > 0) > 20
@@ -58,7 +57,7 @@ test "the search agrees with the exact model where shares are in pieces or lack 
 
 test "the search agrees with the exact model on any large field with sites" (seed: u64) {
   set_time_limit(120s)
-  _ = check_with_exact_model(Job.random_with_sites(seed, 1 + Int(seed % 3)))
+  _ = check_with_exact_model(Job.large_with_sites(seed, 1 + Int(seed % 3)))
 }
 
 test "a share too thin for one step gets no land in some of its places" {

@@ -26,6 +26,10 @@ pub fn whole(number: Int) -> Integer { Integer.from_int(number) }
 
 pub fn small(number: Integer) -> Int { number.to_int() else panic("a test's number fits an Int") }
 
+pub fn to_float(value: Fraction) -> F64 {
+  value.numerator.divide_to_float(value.denominator) else panic("a test's number fits an F64")
+}
+
 pub fn field_of(corners: [(Int, Int)], roads: [Int] = []) -> Field {
   Field(corners.map(((x, y)) => Point.of(x, y)), Set.of(roads))
 }

@@ -139,8 +139,8 @@ fn Tiling.area_behind(self, position: Int) -> F64 {
   area
 }
 
-pub fn Parcel.has_access(self, frontage: Int) -> Bool {
-  @road > tolerance and @road > F64(frontage) - tolerance
+pub fn Parcel.has_access(self, frontage: F64) -> Bool {
+  @road > tolerance and @road > frontage - tolerance
 }
 
 pub data Outcome {
@@ -172,7 +172,7 @@ fn Yard.bars(self, normal: (Int, Int), position: Int, behind: [Int]) -> Bool {
 }
 
 // One direction and one order of the shares.
-type Trial { tiling: Tiling, yard: Yard, order: List<Int>, agreed: List<F64>, frontage: Int }
+type Trial { tiling: Tiling, yard: Yard, order: List<Int>, agreed: List<F64>, frontage: F64 }
 
 // Each grower's area, if those between one pin and the next are all equally short.
 fn Trial.aimed_areas(self, pins: Map<Int, Int>) -> List<F64> {
@@ -196,7 +196,7 @@ fn Trial.unbarred(self, fence: Int) -> List<Int> {
 }
 
 // Tries every order of `weights`, with the fences where aiming and pinning put them.
-pub fn Outcome.try_all(edit self, tiling: Tiling, weights: [Int], frontage: Int, yard: Yard) {
+pub fn Outcome.try_all(edit self, tiling: Tiling, weights: [Int], frontage: F64, yard: Yard) {
   for order in orders(List.filled_by(weights.size, at => at)) {
     agreed = order.map(share => tiling.area() * F64(weights[share]) / F64(weights.sum()))
     ends = Map.of_pairs([(0, tiling.first), (weights.size, tiling.last)])
@@ -244,7 +244,7 @@ fn Outcome.try_pins(edit self, trial: Trial, pins: Map<Int, Int>) {
   }
 }
 
-fn Outcome.try_one(edit self, tiling: Tiling, layout: Layout, agreed: [F64], frontage: Int) {
+fn Outcome.try_one(edit self, tiling: Tiling, layout: Layout, agreed: [F64], frontage: F64) {
   lines = layout.lines
   plots = List.filled_by(agreed.size, at => tiling.parcel(lines[at], lines[at + 1]))
   if plots.any(plot => plot.pieces == 0) {

@@ -1,19 +1,22 @@
 // Fields to divide, in plain numbers that the program and the models can all be given.
 import random
-import ./exact_model { Land, Outcome }
+import ./exact_model
 import ./field { Point }
-import ./fixtures { field_of, random_corners }
+import ./fixtures { direction_of, field_of, random_corners, shares_of, site_of, to_float }
+import ./float_model
 import ./fraction { Fraction }
 import ./model_terms { Site }
+import ./search { Request }
+import ./sites { Sites }
 
-// The growers are named G0, G1 and so on, and share the field in proportion to `weights`.
+// The growers share the field in proportion to `weights`.
 pub data Job {
   corners: List<(Int, Int)>,
   roads: List<Int>,
   normals: List<(Int, Int)>,
   weights: List<Int>,
   frontage: Fraction,
-  sites: List<Site> = [],  // They're named S0, S1 and so on.
+  sites: List<Site> = [],
   clearance: Fraction = Fraction.of(0),
 }
 
@@ -42,6 +45,25 @@ pub fn random_sites(
   sites
 }
 
+const small_normals: List<(Int, Int)> = [(1, 0), (0, 1), (1, 1), (1, -1), (2, 1), (1, -3), (3, 2)]
+
+// A jagged field that's small enough for the float model.
+pub fn Job.small(seed: u64, share_count: Int, most_sites: Int = 0) -> Job {
+  var rng = random.new(seed), roads = List<Int>(), normals = small_normals
+  size = 4 + rng.below(9) + 3 * most_sites
+  corners = random_corners(edit rng, size)
+  for at in 0..corners.size {
+    if rng.below(3) > 0 { roads.push(at) }
+  }
+
+  weights = List.filled_by(share_count, _ => 1 + rng.below(4))
+  rng.shuffle(edit normals)
+  normals.truncate(1 + rng.below(2))
+  frontage = Fraction.of(rng.below(5))
+  sites = random_sites(edit rng, corners, share_count, most_sites)
+  Job { corners, roads, normals, weights, frontage, sites, clearance: Fraction.of(rng.below(4), 2) }
+}
+
 // Points east, or else due north, and its parts have no common factor.
 fn random_normal(edit rng: random.Rng) -> (Int, Int) {
   reach = [2, 200, 20_000][rng.below(3)]
@@ -50,7 +72,7 @@ fn random_normal(edit rng: random.Rng) -> (Int, Int) {
 }
 
 // A field that's up to ten million units wide, and up to a billion from the origin.
-pub fn Job.random(seed: u64, share_count: Int) -> Job {
+pub fn Job.large(seed: u64, share_count: Int) -> Job {
   var rng = random.new(seed), normals = List<(Int, Int)>()
   for _ in 0..1 + rng.below(2) { normals.push_unique(random_normal(edit rng)) }
 
@@ -82,8 +104,8 @@ pub fn Job.random(seed: u64, share_count: Int) -> Job {
 }
 
 // The same, with some sites.
-pub fn Job.random_with_sites(seed: u64, share_count: Int) -> Job {
-  job = Job.random(seed, share_count)
+pub fn Job.large_with_sites(seed: u64, share_count: Int) -> Job {
+  job = Job.large(seed, share_count)
   var rng = random.new(~seed)
   width = (job.corners[0].0 - job.corners[1].0).abs()
   Job {
@@ -117,7 +139,25 @@ pub fn Job.with_exact_shares(seed: u64, share_count: Int, is_nudged: Bool) -> Jo
   }
 }
 
-// The program's input. Some roads are named backwards, and some directions are multiples.
+// It's in millimetres on a national grid, and its east and west edges run 13 east for 180 north.
+pub fn paddock(weights: [Int]) -> Job {
+  Job {
+    corners: [
+      (412_305_117, 5_318_442_903),
+      (412_611_482, 5_318_420_771),
+      (412_624_482, 5_318_600_771),
+      (412_470_039, 5_318_561_208),
+      (412_322_017, 5_318_676_903),
+    ],
+    roads: [0, 1],
+    normals: [(180, -13), (13, 180)],
+    weights,
+    frontage: Fraction.of(25_000),
+  }
+}
+
+// The command's input, in which the growers are G0, G1 and so on, and the sites S0, S1 and so on.
+// Some roads are named backwards, and some directions are multiples.
 pub fn Job.input(self) -> Text {
   var text = "frontage {@frontage}\n"
   for at, (x, y) in @corners { text.add("corner C{at} {x} {y}\n") }
@@ -141,29 +181,44 @@ pub fn Job.input(self) -> Text {
   text
 }
 
-pub fn Job.exact_land(self, normal: (Int, Int)) -> Land {
-  Land { corners: @corners, roads: @roads, normal, sites: @sites, clearance: @clearance }
+// The job as the search takes it, without going through the input. It may have no road.
+pub fn Job.request(self) -> Request {
+  all = @sites.map(site => site_of(site.points, site.keeper.map(share => "{share}")))
+  Request {
+    field: field_of(@corners, @roads),
+    directions: @normals.map(((a, b)) => direction_of(-b, a)),
+    shares: shares_of(@weights),
+    least_frontage: @frontage,
+    sites: Sites { all, clearance: @clearance },
+  }
 }
 
-pub fn Job.exact_outcome(self) -> Outcome {
-  var outcome = Outcome {}
+pub fn Job.exact_land(self, normal: (Int, Int)) -> exact_model.Land {
+  exact_model.Land {
+    corners: @corners,
+    roads: @roads,
+    normal,
+    sites: @sites,
+    clearance: @clearance,
+  }
+}
+
+pub fn Job.exact_outcome(self) -> exact_model.Outcome {
+  var outcome = exact_model.Outcome {}
   for normal in @normals { outcome.try_all(@exact_land(normal), @weights, @frontage) }
   outcome
 }
 
-// It's in millimetres on a national grid, and its east and west edges run 13 east for 180 north.
-pub fn paddock(weights: [Int]) -> Job {
-  Job {
-    corners: [
-      (412_305_117, 5_318_442_903),
-      (412_611_482, 5_318_420_771),
-      (412_624_482, 5_318_600_771),
-      (412_470_039, 5_318_561_208),
-      (412_322_017, 5_318_676_903),
-    ],
-    roads: [0, 1],
-    normals: [(180, -13), (13, 180)],
-    weights,
-    frontage: Fraction.of(25_000),
+pub fn Job.float_land(self, normal: (Int, Int)) -> float_model.Land {
+  float_model.Land { corners: @corners, roads: @roads, normal }
+}
+
+pub fn Job.float_outcome(self) -> float_model.Outcome {
+  var outcome = float_model.Outcome {}
+  yard = float_model.Yard { sites: @sites, clearance: to_float(@clearance) }
+  for normal in @normals {
+    outcome.try_all(@float_land(normal).tiling(), @weights, to_float(@frontage), yard)
   }
+
+  outcome
 }

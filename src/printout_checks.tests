@@ -33,14 +33,14 @@ test "what's printed for the paddock is what its fences give" with scenarios {
 
 test "what's printed for any large field is what its fences give" (seed: u64) with scenarios {
   set_time_limit(120s)
-  with_tool(() => { _ = check_printout(Job.random(seed, 1 + Int(seed % 3))) })
+  with_tool(() => { _ = check_printout(Job.large(seed, 1 + Int(seed % 3))) })
 }
 
 test "what's printed agrees with the exact model on many divisions and many refusals"
     with scenarios {
   set_time_limit(120s)
   with_tool(() => {
-    divided = List.filled_by(80, seed => check_printout(Job.random(u64(1000 + seed), 2 + seed % 3)))
+    divided = List.filled_by(80, seed => check_printout(Job.large(u64(1000 + seed), 2 + seed % 3)))
     expect 20 < divided.count(was_divided => was_divided) < 70
   })
 }
@@ -48,7 +48,7 @@ test "what's printed agrees with the exact model on many divisions and many refu
 test "what's printed agrees with the exact model where sites move a fence or leave it no room"
     with scenarios {
   set_time_limit(120s)
-  jobs = List.filled_by(200, seed => Job.random_with_sites(u64(seed), 2 + seed % 2))
+  jobs = List.filled_by(200, seed => Job.large_with_sites(u64(seed), 2 + seed % 2))
   with_tool(() => {
     var moved = 0, cramped = 0
     for job in jobs {
@@ -79,7 +79,7 @@ fn check_decimals(job: Job) -> Bool {
 test "--decimal only rounds the figures, on any large field" (seed: u64) with scenarios {
   set_time_limit(120s)
   with_tool(() => {
-    _ = check_decimals(Job.random_with_sites(seed, 1 + Int(seed % 4)))
+    _ = check_decimals(Job.large_with_sites(seed, 1 + Int(seed % 4)))
   })
 }
 

@@ -1,10 +1,6 @@
 import random
-import ./fixtures {
-  direction_of, field_of, random_corners, shares_of, site_of, small, triangle, u_shape, whole,
-}
-import ./float_model { Land, Outcome, Yard, tolerance }
-import ./jobs { random_sites }
-import ./model_terms
+import ./fixtures { direction_of, field_of, random_corners, shares_of, site_of, triangle, u_shape }
+import ./jobs { Job, random_sites }
 import ./sites { Site }
 
 fn request_of(
@@ -94,127 +90,6 @@ test "an order that leaves no room, or no land, is counted once" {
   expect (contest.rejected_count(:no_land), contest.rejected_count(:no_room)) == (1, 3)
 }
 
-const normals: List<(Int, Int)> = [(1, 0), (0, 1), (1, 1), (1, -1), (2, 1), (1, -3), (3, 2)]
-
-fn is_close(exact: Fraction, approximate: F64) -> Bool {
-  exact.numerator.divide_to_float(exact.denominator) is some(value)
-    and (value - approximate).abs() < tolerance
-}
-
-fn Request.with_sites(self, sites: [model_terms.Site], take clearance: Fraction) -> Request {
-  all = sites.map(site => site_of(site.points, site.keeper.map(share => "{share}")))
-  Request { ..self, sites: Sites { all, clearance } }
-}
-
-// Divides a random field, and checks the winner and the counts against the model's.
-fn check_with_float_model(seed: u64, share_count: Int, most_sites: Int = 0) -> Outcome {
-  var rng = random.new(seed), roads = List<Int>(), weights = List<Int>(), chosen = normals
-  size = 4 + rng.below(9) + 3 * most_sites
-  corners = random_corners(edit rng, size)
-  for at in 0..corners.size {
-    if rng.below(3) > 0 { roads.push(at) }
-  }
-
-  for _ in 0..share_count { weights.push(1 + rng.below(4)) }
-  rng.shuffle(edit chosen)
-  chosen.truncate(1 + rng.below(2))
-  frontage = rng.below(5)
-  (sites, half_steps) = (random_sites(edit rng, corners, share_count, most_sites), rng.below(4))
-  yard = Yard { sites, clearance: F64(half_steps) / 2.0 }
-
-  var expected = Outcome {}
-  for normal in chosen {
-    expected.try_all(Land { corners, roads, normal }.tiling(), weights, frontage, yard)
-  }
-
-  request = request_of(field_of(corners, roads), chosen.map(((a, b)) => (-b, a)), weights, frontage)
-  contest = divide(request.with_sites(sites, Fraction.of(half_steps, 2)))
-  expect contest.valid_count == expected.valid
-  expect contest.rejected_count(:no_land) == expected.no_land
-  expect contest.rejected_count(:in_pieces) == expected.in_pieces
-  expect contest.rejected_count(:no_access) == expected.no_access
-  expect contest.rejected_count(:no_room) == expected.no_room
-  expect (contest.winner is none) == (expected.valid == 0)
-
-  best = contest.winner else return expected
-  expect is_close(best.worst_shortage(), expected.shortages[0])
-  for at, shortage in best.list_shortages() { expect is_close(shortage, expected.shortages[at]) }
-  winner = expected.winner else panic("the model found a valid division too")
-  expect best.plots.map(plot => plot.share.grower) == winner.order.map(share => "{share}")
-  expect best.plots.map(plot => small(plot.to.position)) == winner.lines[1..]
-  expect best.plots[0].from.direction == direction_of(-winner.normal.1, winner.normal.0)
-  expect best.plots.map(plot => plot.share.grower).sorted()
-    == List.filled_by(share_count, at => "{at}")
-  for at, plot in best.plots {
-    if at > 0 { expect plot.from.position == best.plots[at - 1].to.position }
-    normal = (small(plot.to.direction.normal.x), small(plot.to.direction.normal.y))
-    expect chosen.has(normal) and plot.to.direction == best.plots[0].from.direction
-
-    land = Land { corners, roads, normal }
-    parcel = land.tiling().parcel(small(plot.from.position), small(plot.to.position))
-    expect parcel.pieces == 1 and parcel.has_access(frontage)
-    expect is_close(plot.area, parcel.area)
-
-    scale = 1_000_000_000_000
-    expect is_close(Fraction.of(small(plot.frontage.floor_times(whole(scale))), scale), parcel.road)
-
-    var ends = List<Fraction>()
-    for each in plot.to.stretches {
-      ends.extend([each.from.x, each.from.y, each.to.x, each.to.y])
-    }
-
-    expected_ends = land.fence_ends(small(plot.to.position))
-    expect ends.size == expected_ends.size
-    for i, end in ends { expect is_close(end, expected_ends[i]) }
-  }
-
-  expected
-}
-
-test "the search agrees with the float model on any small field" (seed: u64) {
-  _ = check_with_float_model(seed, each(1..=3))
-}
-
-test "the search agrees with the float model on fields that give rejections and ties" {
-  set_time_limit(120s)
-  outcomes = List.filled_by(600, seed => check_with_float_model(u64(seed), 2 + seed % 3))
-  expect outcomes.count(outcome => outcome.valid > 0) > 100
-  expect outcomes.count(outcome => outcome.no_land > 0) > 100
-  expect outcomes.count(outcome => outcome.in_pieces > 0) > 100
-  expect outcomes.count(outcome => outcome.no_access > 0) > 100
-  expect outcomes.count(outcome => outcome.is_tied) > 50
-  expect outcomes.count(outcome => outcome.deciding_places.has(1)) > 50
-  expect outcomes.count(outcome => outcome.deciding_places.has(2)) > 10
-}
-
-test "the search agrees with the float model for five and six shares" {
-  set_time_limit(120s)
-  outcomes = List.filled_by(12, seed => check_with_float_model(u64(seed), 5 + seed % 2))
-  expect outcomes.any(outcome => outcome.valid > 0)
-}
-
-test "the search agrees with the float model on any small field with sites" (seed: u64) {
-  set_time_limit(120s)
-  _ = check_with_float_model(seed, 1 + Int(seed % 3), most_sites: 4)
-}
-
-test "the search agrees with the float model where sites pin several fences, or leave no room" {
-  set_time_limit(120s)
-  outcomes =
-    List.filled_by(900, seed => check_with_float_model(u64(seed), 2 + seed % 3, most_sites: 4))
-  expect outcomes.count(outcome => outcome.valid > 0 and outcome.most_pinned > 0) > 40
-  expect outcomes.count(outcome => outcome.most_pinned == 3) > 20
-  expect outcomes.count(outcome => outcome.no_room > 0) > 20
-  expect outcomes.count(outcome => outcome.is_tied and outcome.most_pinned > 0) > 10
-}
-
-test "the search agrees with the float model for five and six shares with sites" {
-  set_time_limit(120s)
-  outcomes =
-    List.filled_by(8, seed => check_with_float_model(u64(seed), 5 + seed % 2, most_sites: 4))
-  expect outcomes.any(outcome => outcome.valid > 0 and outcome.most_pinned > 1)
-}
-
 // A field of upright strips with a road along its south edge. Its steps move the same few amounts
 // of land, so ties are common.
 fn random_terraces(edit rng: random.Rng) -> Field {
@@ -260,17 +135,23 @@ test "the order of the shares and directions never changes the amounts" (seed: u
 }
 
 test "with sites, the order of the shares and directions never changes the amounts" (seed: u64) {
-  var rng = random.new(seed), steps: List<(Int, Int)> = [(0, 1), (1, 0), (1, 1)]
+  var rng = random.new(seed)
   corners = random_corners(edit rng, 40)
-  field = field_of(corners, List.filled_by(corners.size, at => at))
   weights = List.filled_by(2 + rng.below(3), _ => 1 + rng.below(3))
-  sites = random_sites(edit rng, corners, weights.size, 4)
-  request = request_of(field, steps, weights).with_sites(sites, Fraction.of(1))
+  request = Job {
+    corners,
+    roads: List.filled_by(corners.size, at => at),
+    normals: [(1, 0), (0, 1), (1, -1)],
+    weights,
+    frontage: Fraction.of(0),
+    sites: random_sites(edit rng, corners, weights.size, 4),
+    clearance: Fraction.of(1),
+  }.request()
 
   var shares: List<Share> = copy request.shares
+  var directions: List<Direction> = copy request.directions
   rng.shuffle(edit shares)
-  rng.shuffle(edit steps)
-  directions = steps.map(((x, y)) => direction_of(x, y))
+  rng.shuffle(edit directions)
   expect amounts(Request { ..request, shares, directions }) == amounts(request)
 }
 
