@@ -1,12 +1,14 @@
 // Where to try the fences, for one direction and one order of the shares. Some of the lines across
 // the field are pinned, and the fences between them are aimed so as to share out what that costs.
+//
+// A name that ends in `_spec` is only for claims, and never runs.
 import big { Integer }
 import ./direction { Direction }
 import ./division { Share }
 import ./field { Field }
 import ./fraction { Fraction, at_most, is_difference, is_same }
 import ./group {
-  Group, Shares, group_for, group_of, has_share, max_shares, members, members_of, part_for,
+  Group, Shares, group_of_spec, group_of, has_share, max_shares, members, members_spec, part_for,
   total_part,
 }
 import ./sites { Obstacles, Sites }
@@ -22,9 +24,9 @@ data Run { from: Pin, to: Pin }
 
 // `order` has the shares' numbers, going across the field. `pins` has a place for each line around
 // their plots, so plot `at` lies between lines `at` and `at + 1`. The first and last are pinned.
-fn run_of(order: [Int], pins: [Integer?], plot: Size) -> Run {
+fn run_around(order: [Int], pins: [Integer?], plot: Size) -> Run {
   proved require fit_each_other(order, pins) and plot < order.size
-  claim result == run_around(order, pins, plot)
+  claim result == run_around_spec(order, pins, plot)
 
   var from = plot, to = plot + 1
   while pins[from] is none {
@@ -73,8 +75,8 @@ pub fn Ground.new(field: Field, shares: Shares, sites: Sites, direction: Directi
 }
 
 // Only the field's two ends are pinned.
-pub fn Ground.first_pins(self) -> List<Integer?> {
-  claim result == @end_pins()
+pub fn Ground.end_pins(self) -> List<Integer?> {
+  claim result == @end_pins_spec()
 
   var pins: List<Integer?> = List.filled(@shares.size + 1, none)
   pins[0] = @sweep.first
@@ -84,7 +86,7 @@ pub fn Ground.first_pins(self) -> List<Integer?> {
 
 // The shares that are in `behind`, and past the pin.
 fn Ground.shares_past(self, pin: Pin, behind: Group) -> List<Share> {
-  claim if pin.behind == 0 { result == members_of(behind, @shares) }
+  claim if pin.behind == 0 { result == members_spec(behind, @shares) }
 
   members(behind & ~pin.behind, @shares)
 }
@@ -111,7 +113,8 @@ fn Ground.shortage_in(self, run: Run) -> Fraction {
   missing.over(Integer.from_int(growers.size))
 }
 
-fn Ground.gives_land(self, run: Run) -> Bool {
+// Whether every grower in the run still gets some land, if they're all equally short.
+fn Ground.run_has_land(self, run: Run) -> Bool {
   claim if @is_whole(run) { result }
 
   shortage = @shortage_in(run)
@@ -121,7 +124,7 @@ fn Ground.gives_land(self, run: Run) -> Bool {
 // The area to have behind a fence in the run, if the shares `behind` are on its lower side.
 fn Ground.target(self, run: Run, behind: Group) -> Fraction {
   claim if @is_whole(run) {
-    is_agreed_for(members_of(behind, @shares), @field_area, result)
+    is_agreed_for(members_spec(behind, @shares), @field_area, result)
   }
 
   passed = @shares_past(run.from, behind)
@@ -141,13 +144,14 @@ fn Ground.target(self, run: Run, behind: Group) -> Fraction {
 fn Ground.aim(self, run: Run, behind: Group) -> Aim {
   claim is_rising(result.stops) and is_rising(result.detours)
   claim every position in result.stops + result.detours {
-    not @obstacles.is_barred(position, members_of(behind, @shares))
+    not @obstacles.is_barred_spec(position, members_spec(behind, @shares))
   }
 
   claim if @target(run, behind) returns area and @sweep.positions_near(area) returns near {
     every position: Integer {
       result.stops.has(position)
-        == (near.has(position) and not @obstacles.is_barred(position, members_of(behind, @shares)))
+        == (near.has(position)
+          and not @obstacles.is_barred_spec(position, members_spec(behind, @shares)))
     }
   }
 
@@ -156,21 +160,21 @@ fn Ground.aim(self, run: Run, behind: Group) -> Aim {
       result.detours.has(position)
         == (result.stops.is_empty()
           and near.size > 0
-          and @obstacles.is_nearest(position, near[0], members_of(behind, @shares)))
+          and @obstacles.is_nearest(position, near[0], members_spec(behind, @shares)))
     }
   }
 
   claim if @obstacles.sites.all.is_empty() { result.detours.is_empty() }
   claim if @obstacles.sites.all.is_empty()
       and @is_whole(run)
-      and is_some_of_the_field(members_of(behind, @shares)) {
-    are_near_for(members_of(behind, @shares), @field_area, @sweep, result.stops)
+      and is_some_of_the_field(members_spec(behind, @shares)) {
+    are_near_for(members_spec(behind, @shares), @field_area, @sweep, result.stops)
   }
 
   (area, shares) = (@target(run, behind), members(behind, @shares))
   proof an_agreed_area_is_within_the_field(shares, @field_area, area)
   near = @sweep.positions_near(area)
-  stops = near.filter(position => not @obstacles.bar(position, shares))
+  stops = near.filter(position => not @obstacles.is_barred(position, shares))
   if not stops.is_empty() { return Aim { stops, detours: [] } }
 
   Aim { stops, detours: @obstacles.nearest_around(near[0], shares) }
@@ -189,7 +193,7 @@ pub type Aimer {
   known_aims: Map<(Run, Group), Frozen<Aim>> = Map(),
 }
   claim every run, known in @known_runs {
-    @ground.gives_land(run) returns _ and @ground.gives_land(run) == known
+    @ground.run_has_land(run) returns _ and @ground.run_has_land(run) == known
   }
 
   claim every key, known in @known_aims {
@@ -204,9 +208,11 @@ pub fn Aimer.next_step(edit self, order: [Int], pins: [Integer?]) -> Step {
   claim @ground == old @ground and @ground.calls_for(order, pins, result)
 
   for plot in 0..order.size {
-    invariant every earlier in 0..plot { @ground.leaves_land_from(order, pins, earlier) }
+    invariant every earlier in 0..plot { @ground.run_from_has_land_spec(order, pins, earlier) }
 
-    if pins[plot] is not none and not @gives_land(run_of(order, pins, plot)) { return :no_land }
+    if pins[plot] is not none and not @run_has_land(run_around(order, pins, plot)) {
+      return :no_land
+    }
   }
 
   var stops = List<List<Integer>>()
@@ -221,7 +227,7 @@ pub fn Aimer.next_step(edit self, order: [Int], pins: [Integer?]) -> Step {
       continue
     }
 
-    aim = @aim(run_of(order, pins, line), group_of(order[..line]))
+    aim = @aim(run_around(order, pins, line), group_of(order[..line]))
     prove aim.stops == @ground.stops_of(order, pins, line)
     proof if aim.stops.is_empty() { the_first_without_stops(@ground, order, pins, line) }
     if aim.stops.is_empty() { return :pin(line, aim.detours) }
@@ -231,15 +237,15 @@ pub fn Aimer.next_step(edit self, order: [Int], pins: [Integer?]) -> Step {
   :combine(stops)
 }
 
-fn Aimer.gives_land(edit self, take run: Run) -> Bool {
+fn Aimer.run_has_land(edit self, take run: Run) -> Bool {
   claim @ground == old @ground
-  claim @ground.gives_land(old run) returns _ and @ground.gives_land(old run) == result
+  claim @ground.run_has_land(old run) returns _ and @ground.run_has_land(old run) == result
 
   if @known_runs.get(run) is some(known) { return known }
 
-  gives_land = @ground.gives_land(run)
-  @known_runs[run] = gives_land
-  gives_land
+  has_land = @ground.run_has_land(run)
+  @known_runs[run] = has_land
+  has_land
 }
 
 fn Aimer.aim(edit self, take run: Run, behind: Group) -> Frozen<Aim> {

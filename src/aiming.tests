@@ -9,7 +9,7 @@ fn aimer_of(weights: [Int], sites: [Site] = []) -> Aimer {
 
 // `pinned` has the numbers of some fences, each with its position.
 fn Aimer.step(edit self, order: [Int], pinned: [(Int, Int)] = []) -> Text {
-  var pins = @ground.first_pins()
+  var pins = @ground.end_pins()
   for (fence, position) in pinned { pins[fence] = whole(position) }
   "{@next_step(order, pins)}"
 }

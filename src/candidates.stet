@@ -21,7 +21,7 @@ pub spec fn is_ground_for(request: Request, ground: Ground) -> Bool {
 
 spec fn is_tried_on(ground: Ground, request: Request, division: Division) -> Bool {
   is_laid_out(request, ground.sweep, division)
-    and ground.leads_to(order_of(request, division), ground.end_pins(), positions_of(division))
+    and ground.leads_to(order_of(request, division), ground.end_pins_spec(), positions_of(division))
 }
 
 // No grower has two plots in a division, so this gives each share one.

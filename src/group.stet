@@ -1,4 +1,6 @@
 // Sets of shares, and the part of the field that they come to.
+//
+// A name that ends in `_spec` is only for claims, and never runs.
 import ./division { Share }
 import ./fraction { Fraction, Sum, sum_of, total }
 
@@ -20,7 +22,7 @@ fn with_share(group: Group, share: Int) -> Group {
 
 pub fn group_of(numbers: [Int]) -> Group {
   require every number in numbers { 0 <= number < max_shares }
-  claim result == group_for(numbers)
+  claim result == group_of_spec(numbers)
 
   var group: Group = 0
   for number in numbers { group = with_share(group, number) }
@@ -28,18 +30,18 @@ pub fn group_of(numbers: [Int]) -> Group {
   group
 }
 
-pub spec fn group_for(numbers: [Int]) -> Group {
+pub spec fn group_of_spec(numbers: [Int]) -> Group {
   claim every share in 0..max_shares { has_share(result, share) == numbers.has(share) }
 
   last = numbers.last() else return 0
-  earlier = group_for(numbers[..numbers.size - 1])
+  earlier = group_of_spec(numbers[..numbers.size - 1])
   if 0 <= last < max_shares { with_share(earlier, last) } else { earlier }
 }
 
 // The group's shares, in the order that they were listed.
 pub fn members(group: Group, shares: [Share]) -> List<Share> {
   require shares.size <= max_shares
-  claim result == members_of(group, shares)
+  claim result == members_spec(group, shares)
 
   var found = List<Share>()
   for at, share in shares {
@@ -49,12 +51,12 @@ pub fn members(group: Group, shares: [Share]) -> List<Share> {
   found
 }
 
-pub spec fn members_of(group: Group, shares: [Share]) -> [Share] {
+pub spec fn members_spec(group: Group, shares: [Share]) -> [Share] {
   require shares.size <= max_shares
   claim result.size <= shares.size
 
   last = shares.last() else return []
-  earlier = members_of(group, shares[..shares.size - 1])
+  earlier = members_spec(group, shares[..shares.size - 1])
   if has_share(group, shares.size - 1) { earlier + [last] } else { earlier }
 }
 

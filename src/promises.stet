@@ -73,11 +73,11 @@ pub proof fn without_sites_every_near_position_is_tried(
   require request.directions.has(ground.sweep.direction)
     and is_laid_out(request, ground.sweep, division)
   claim is_candidate(request, division) == every line, position in positions_of(division) {
-    ground.stops_of(order_of(request, division), ground.end_pins(), line).has(position)
+    ground.stops_of(order_of(request, division), ground.end_pins_spec(), line).has(position)
   }
 
   claim every fence in 1..division.plots.size {
-    if ground.aim_of(order_of(request, division), ground.end_pins(), fence) is some(aim) {
+    if ground.aim_of(order_of(request, division), ground.end_pins_spec(), fence) is some(aim) {
       are_near_for(
         placed(request.shares, division.plots[..fence]),
         request.field.area,

@@ -17,7 +17,9 @@ import ./fairness {
 }
 import ./field { Field }
 import ./fraction { Fraction, add_up_to, at_most, is_same }
-import ./group { Group, Shares, group_for, has_share, max_shares, members_of, part_for, total_part }
+import ./group {
+  Group, Shares, group_of_spec, has_share, max_shares, members_spec, part_for, total_part,
+}
 import ./precedence { Listing, are_alike, comes_before, rank }
 import ./sites { Site, Sites }
 import ./surveyor { Choices, Surveyor, are_choices_for, is_measured, is_plot_for }
@@ -102,7 +104,7 @@ fn Search.try_orders(edit self, start: [Int], edit contest: Contest) {
   count = @surveyor.shares.size
   proof there_are_only_so_many(start, count)
   if start.size == count {
-    @try_pins(start, @aimer.ground.first_pins(), edit contest)
+    @try_pins(start, @aimer.ground.end_pins(), edit contest)
     proof a_whole_order_covers_itself(request, ground, start, before, contest.tried)
     return
   }

@@ -1,4 +1,6 @@
 // Wells and buildings, and the positions that they bar to a fence.
+//
+// A name that ends in `_spec` is only for claims, and never runs.
 import big { Integer }
 import ./direction { Direction }
 import ./division { Division, Share }
@@ -116,7 +118,7 @@ fn Band.may_be_ahead(self, behind: [Share]) -> Bool {
 }
 
 fn Band.bars(self, position: Integer, behind: [Share]) -> Bool {
-  claim result == @is_barring(position, behind)
+  claim result == @bars_spec(position, behind)
 
   if position.compare(@before) <= 0 { return not @may_be_ahead(behind) }
   position.compare(@after) < 0 or not @may_be_behind(behind)
@@ -132,11 +134,13 @@ pub type Obstacles {
   claim every at, band in @bands { band.is_for(@sites.all[at], @sites.clearance, @direction) }
 
 // A fence has to have each site wholly on one side, clear of its line, and with its keeper.
-pub spec fn Obstacles.is_barred(self, position: Integer, behind: [Share]) -> Bool {
-  any site in @sites.all { site.bars(position, behind, @sites.clearance, @direction) }
+pub spec fn Obstacles.is_barred_spec(self, position: Integer, behind: [Share]) -> Bool {
+  any site in @sites.all {
+    site.bars_spec(position, behind, @sites.clearance, @direction)
+  }
 }
 
-pub spec fn Site.bars(
+pub spec fn Site.bars_spec(
   self,
   position: Integer,
   behind: [Share],
@@ -162,8 +166,9 @@ pub fn Obstacles.new(sites: Sites, direction: Direction) -> Obstacles {
   Obstacles { sites: proof_only(sites), direction: proof_only(direction), bands }
 }
 
-pub fn Obstacles.bar(self, position: Integer, behind: [Share]) -> Bool {
-  claim result == @is_barred(position, behind)
+// The search asks this. It goes by the bands, where the spec goes by the sites' points.
+pub fn Obstacles.is_barred(self, position: Integer, behind: [Share]) -> Bool {
+  claim result == @is_barred_spec(position, behind)
 
   @bands.any(band => band.bars(position, behind))
 }
@@ -171,11 +176,11 @@ pub fn Obstacles.bar(self, position: Integer, behind: [Share]) -> Bool {
 // The highest unbarred position that's no higher than `start`.
 fn Obstacles.nearest_below(self, start: Integer, behind: [Share]) -> Integer? {
   claim if result is some(found) {
-    found.value() <= start.value() and not @is_barred(found, behind)
+    found.value() <= start.value() and not @is_barred_spec(found, behind)
   }
 
   claim every other: Integer {
-    if other.value() <= start.value() and not @is_barred(other, behind) {
+    if other.value() <= start.value() and not @is_barred_spec(other, behind) {
       result is some(found) and other.value() <= found.value()
     }
   }
@@ -184,7 +189,7 @@ fn Obstacles.nearest_below(self, start: Integer, behind: [Share]) -> Integer? {
   var position = copy start
   while @bands.first_where(band => band.bars(position, behind)) is some(band) {
     invariant every other: Integer {
-      if position.value() < other.value() <= start.value() { @is_barred(other, behind) }
+      if position.value() < other.value() <= start.value() { @is_barred_spec(other, behind) }
     }
 
     if not band.may_be_ahead(behind) { return none }
@@ -197,11 +202,11 @@ fn Obstacles.nearest_below(self, start: Integer, behind: [Share]) -> Integer? {
 // The lowest unbarred position that's no lower than `start`.
 fn Obstacles.nearest_above(self, start: Integer, behind: [Share]) -> Integer? {
   claim if result is some(found) {
-    found.value() >= start.value() and not @is_barred(found, behind)
+    found.value() >= start.value() and not @is_barred_spec(found, behind)
   }
 
   claim every other: Integer {
-    if other.value() >= start.value() and not @is_barred(other, behind) {
+    if other.value() >= start.value() and not @is_barred_spec(other, behind) {
       result is some(found) and other.value() >= found.value()
     }
   }
@@ -211,7 +216,7 @@ fn Obstacles.nearest_above(self, start: Integer, behind: [Share]) -> Integer? {
   while @bands.first_where(band => band.bars(position, behind)) is some(band) {
     invariant position.value() >= start.value()
     invariant every other: Integer {
-      if start.value() <= other.value() < position.value() { @is_barred(other, behind) }
+      if start.value() <= other.value() < position.value() { @is_barred_spec(other, behind) }
     }
 
     if not band.may_be_behind(behind) { return none }
@@ -223,17 +228,17 @@ fn Obstacles.nearest_above(self, start: Integer, behind: [Share]) -> Integer? {
 
 // The position is unbarred, and none that's nearer to `start` on the same side is.
 pub spec fn Obstacles.is_nearest(self, position: Integer, start: Integer, behind: [Share]) -> Bool {
-  not @is_barred(position, behind) and every other: Integer {
+  not @is_barred_spec(position, behind) and every other: Integer {
     if position.value() < other.value() <= start.value()
         or start.value() <= other.value() < position.value() {
-      @is_barred(other, behind)
+      @is_barred_spec(other, behind)
     }
   }
 }
 
 // The nearest unbarred position on each side of a barred one, for the sides that have any.
 pub fn Obstacles.nearest_around(self, start: Integer, behind: [Share]) -> List<Integer> {
-  proved require @is_barred(start, behind)
+  proved require @is_barred_spec(start, behind)
   claim every position: Integer { result.has(position) == @is_nearest(position, start, behind) }
   claim result.size <= 2 and if result.size == 2 { result[0].value() < result[1].value() }
 

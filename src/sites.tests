@@ -9,7 +9,7 @@ fn upright(all: [Site], clearance: Fraction = Fraction.of(0)) -> Obstacles {
 
 // The positions from 0 to 12 that are left to a fence that has Ann behind it.
 fn Obstacles.unbarred(self) -> List<Int> {
-  List.filled_by(13, at => at).filter(position => not @bar(whole(position), ann))
+  List.filled_by(13, at => at).filter(position => not @is_barred(whole(position), ann))
 }
 
 test "a fence may not touch a site or pass between its points" {
@@ -49,7 +49,7 @@ test "the nearest unbarred positions are those that a walk would come to" (seed:
   }
 
   obstacles = upright(all, Fraction.of(rng.below(5), 2))
-  open = List.filled_by(60, at => at - 10).filter(at => not obstacles.bar(whole(at), ann))
+  open = List.filled_by(60, at => at - 10).filter(at => not obstacles.is_barred(whole(at), ann))
   for start in -5..45 {
     expect obstacles.nearest_below(whole(start), ann).map(found => small(found))
       == open.filter(position => position <= start).max()

@@ -7,7 +7,7 @@ pub spec fn Ground.leads_to(self, order: [Int], pins: [Integer?], positions: [In
 
   decreases pins.count(pin => pin is none)
 
-  if positions.size != pins.size or not @leaves_land(order, pins) { return false }
+  if positions.size != pins.size or not @every_run_has_land_spec(order, pins) { return false }
   fence = @first_without_stops(order, pins)
     else return every line, position in positions { @stops_of(order, pins, line).has(position) }
 
@@ -16,7 +16,7 @@ pub spec fn Ground.leads_to(self, order: [Int], pins: [Integer?], positions: [In
     and @leads_to(order, pins.with_item_at(fence, positions[fence]), positions)
 }
 
-pub spec fn Ground.end_pins(self) -> [Integer?] {
+pub spec fn Ground.end_pins_spec(self) -> [Integer?] {
   range_list(0, @shares.size + 1).map(line => {
     if line == @shares.size {
       some(@sweep.last)
@@ -36,19 +36,20 @@ pub spec fn fit_each_other(order: [Int], pins: [Integer?]) -> Bool {
     and every share in order { 0 <= share < max_shares }
 }
 
-pub spec fn Ground.leaves_land(self, order: [Int], pins: [Integer?]) -> Bool {
+// Between each pin and the next, every grower gets some land.
+pub spec fn Ground.every_run_has_land_spec(self, order: [Int], pins: [Integer?]) -> Bool {
   fit_each_other(order, pins)
-    and every plot in 0..order.size { @leaves_land_from(order, pins, plot) }
+    and every plot in 0..order.size { @run_from_has_land_spec(order, pins, plot) }
 }
 
 // If the plot begins at a pin, there's land for everyone from there to the next.
-spec fn Ground.leaves_land_from(self, order: [Int], pins: [Integer?], plot: Int) -> Bool {
-  if pins.get(plot) is some(some(_)) and run_around(order, pins, plot) is some(run) {
-    if @gives_land(run) returns answer { answer }
+spec fn Ground.run_from_has_land_spec(self, order: [Int], pins: [Integer?], plot: Int) -> Bool {
+  if pins.get(plot) is some(some(_)) and run_around_spec(order, pins, plot) is some(run) {
+    if @run_has_land(run) returns answer { answer }
   }
 }
 
-spec fn run_around(order: [Int], pins: [Integer?], plot: Int) -> Run? {
+spec fn run_around_spec(order: [Int], pins: [Integer?], plot: Int) -> Run? {
   from = try pin_at(order, pins, last_pinned(pins, plot))
   to = try pin_at(order, pins, next_pinned(pins, plot + 1))
   Run { from, to }
@@ -56,7 +57,7 @@ spec fn run_around(order: [Int], pins: [Integer?], plot: Int) -> Run? {
 
 spec fn pin_at(order: [Int], pins: [Integer?], line: Int) -> Pin? {
   if 0 <= line <= order.size and pins.get(line) is some(some(position)) {
-    return Pin { position, behind: group_for(order[..line]) }
+    return Pin { position, behind: group_of_spec(order[..line]) }
   }
 
   none
@@ -89,8 +90,8 @@ pub spec fn Ground.detours_of(self, order: [Int], pins: [Integer?], fence: Int) 
 
 pub spec fn Ground.aim_of(self, order: [Int], pins: [Integer?], fence: Int) -> Aim? {
   if 0 <= fence < order.size
-      and run_around(order, pins, fence) is some(run)
-      and @aim(run, group_for(order[..fence])) returns aim {
+      and run_around_spec(order, pins, fence) is some(run)
+      and @aim(run, group_of_spec(order[..fence])) returns aim {
     return aim
   }
 
@@ -99,12 +100,12 @@ pub spec fn Ground.aim_of(self, order: [Int], pins: [Integer?], fence: Int) -> A
 
 pub spec fn Ground.calls_for(self, order: [Int], pins: [Integer?], step: Step) -> Bool {
   match step {
-    :no_land => not @leaves_land(order, pins)
-    :combine(stops) => @leaves_land(order, pins)
+    :no_land => not @every_run_has_land_spec(order, pins)
+    :combine(stops) => @every_run_has_land_spec(order, pins)
       and @first_without_stops(order, pins) is none
       and stops.size == pins.size
       and every line, each in stops { each == @stops_of(order, pins, line) and is_rising(each) }
-    :pin(fence, detours) => @leaves_land(order, pins)
+    :pin(fence, detours) => @every_run_has_land_spec(order, pins)
       and @first_without_stops(order, pins) == fence
       and fence < pins.size
       and pins[fence] is none

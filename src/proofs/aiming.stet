@@ -14,9 +14,9 @@ pub proof fn pins_are_kept_and_sites_avoided(
   claim if pins[line] is some(position) {
     positions[line] == position
   } else {
-    not ground.obstacles.is_barred(
+    not ground.obstacles.is_barred_spec(
       positions[line],
-      members_of(group_for(order[..line]), ground.shares),
+      members_spec(group_of_spec(order[..line]), ground.shares),
     )
   }
 
@@ -36,7 +36,7 @@ spec fn Ground.is_whole(self, run: Run) -> Bool {
   run.from.position == @sweep.first
     and run.from.behind == 0
     and run.to.position == @sweep.last
-    and members_of(run.to.behind, @shares) == @shares
+    and members_spec(run.to.behind, @shares) == @shares
 }
 
 pub spec fn is_some_of_the_field(shares: [Share]) -> Bool {
@@ -59,7 +59,7 @@ pub spec fn Ground.is_whole_order(self, order: [Int]) -> Bool {
 
 proof fn a_full_group_has_every_share(group: Group, shares: [Share]) {
   require shares.size <= max_shares and every share in 0..shares.size { has_share(group, share) }
-  claim members_of(group, shares) == shares
+  claim members_spec(group, shares) == shares
 
   if shares.size > 0 {
     a_full_group_has_every_share(group, shares[..shares.size - 1])
@@ -67,7 +67,7 @@ proof fn a_full_group_has_every_share(group: Group, shares: [Share]) {
 }
 
 proof fn only_the_ends_are_pinned(ground: Ground, line: Int) {
-  claim if 0 <= line < ground.shares.size { last_pinned(ground.end_pins(), line) == 0 }
+  claim if 0 <= line < ground.shares.size { last_pinned(ground.end_pins_spec(), line) == 0 }
 
   if 0 < line < ground.shares.size { only_the_ends_are_pinned(ground, line - 1) }
 }
@@ -75,31 +75,32 @@ proof fn only_the_ends_are_pinned(ground: Ground, line: Int) {
 proof fn the_far_end_is_pinned_next(ground: Ground, line: Int) {
   require 0 < line <= ground.shares.size
   decreases ground.shares.size - line
-  claim next_pinned(ground.end_pins(), line) == ground.shares.size
+  claim next_pinned(ground.end_pins_spec(), line) == ground.shares.size
 
   if line < ground.shares.size { the_far_end_is_pinned_next(ground, line + 1) }
 }
 
 proof fn the_ends_make_one_run(ground: Ground, order: [Int], plot: Int) {
   require ground.is_whole_order(order) and 0 <= plot < order.size
-  claim fit_each_other(order, ground.end_pins())
-  claim run_around(order, ground.end_pins(), plot) is some(run) and ground.is_whole(run)
+  claim fit_each_other(order, ground.end_pins_spec())
+  claim run_around_spec(order, ground.end_pins_spec(), plot) is some(run) and ground.is_whole(run)
 
   only_the_ends_are_pinned(ground, plot)
   the_far_end_is_pinned_next(ground, plot + 1)
-  a_full_group_has_every_share(group_for(order), ground.shares)
+  a_full_group_has_every_share(group_of_spec(order), ground.shares)
 }
 
 pub proof fn without_sites_nothing_is_pinned(ground: Ground, order: [Int], positions: [Integer]) {
   require ground.obstacles.sites.all.is_empty() and ground.is_whole_order(order)
   require positions.size == order.size + 1
-  claim ground.leads_to(order, ground.end_pins(), positions) == every line, position in positions {
-    ground.stops_of(order, ground.end_pins(), line).has(position)
-  }
+  claim ground.leads_to(order, ground.end_pins_spec(), positions)
+    == every line, position in positions {
+      ground.stops_of(order, ground.end_pins_spec(), line).has(position)
+    }
 
-  pins = ground.end_pins()
+  pins = ground.end_pins_spec()
   the_ends_make_one_run(ground, order, 0)
-  prove ground.leaves_land(order, pins)
+  prove ground.every_run_has_land_spec(order, pins)
   prove every line in 0..pins.size { ground.detours_of(order, pins, line).is_empty() }
 }
 
@@ -111,8 +112,8 @@ pub proof fn without_sites_an_aim_is_exact(
 ) {
   require ground.obstacles.sites.all.is_empty() and ground.is_whole_order(order)
   require 0 < fence < order.size and is_some_of_the_field(behind)
-  require members_of(group_for(order[..fence]), ground.shares) == behind
-  claim if ground.aim_of(order, ground.end_pins(), fence) is some(aim) {
+  require members_spec(group_of_spec(order[..fence]), ground.shares) == behind
+  claim if ground.aim_of(order, ground.end_pins_spec(), fence) is some(aim) {
     are_near_for(behind, ground.field_area, ground.sweep, aim.stops)
   }
 

@@ -154,7 +154,7 @@ proof fn a_whole_order_covers_itself(
   now: [Division],
 ) {
   require order.size == request.shares.size
-    and covers_pins(request, ground, order, ground.end_pins(), before, now)
+    and covers_pins(request, ground, order, ground.end_pins_spec(), before, now)
   claim covers_orders(request, ground, order, before, now)
 }
 
@@ -265,7 +265,7 @@ proof fn no_land_leads_nowhere(
   pins: [Integer?],
   tried: [Division],
 ) {
-  require not ground.leaves_land(order, pins)
+  require not ground.every_run_has_land_spec(order, pins)
   claim covers_pins(request, ground, order, pins, tried, tried)
 }
 

@@ -14,7 +14,7 @@ proof fn every_share_is_placed(request: Request, sweep: Sweep, division: Divisio
 proof fn members_are_placed(group: Group, shares: [Share], plots: [Frozen<Plot>]) {
   require shares.size <= max_shares
   require every at, share in shares { has_share(group, at) == is_placed(share, plots) }
-  claim members_of(group, shares) == placed(shares, plots)
+  claim members_spec(group, shares) == placed(shares, plots)
 
   if shares.size > 0 { members_are_placed(group, shares[..shares.size - 1], plots) }
 }
@@ -28,13 +28,13 @@ proof fn the_group_is_behind_the_fence(
 ) {
   require is_laid_out(request, sweep, division) and 0 <= fence <= division.plots.size
   claim is_order_for(request, order_of(request, division))
-  claim members_of(group_for(order_of(request, division)[..fence]), request.shares)
+  claim members_spec(group_of_spec(order_of(request, division)[..fence]), request.shares)
     == placed(request.shares, division.plots[..fence])
 
   a_division_has_an_order(request, sweep, division)
   (numbers, plots) = (order_of(request, division)[..fence], division.plots[..fence])
   prove every at, share in request.shares { numbers.has(at) == is_placed(share, plots) }
-  members_are_placed(group_for(numbers), request.shares, plots)
+  members_are_placed(group_of_spec(numbers), request.shares, plots)
 }
 
 proof fn a_candidate_shares_out_the_field(request: Request, ground: Ground, division: Division) {
@@ -47,8 +47,8 @@ proof fn a_candidate_shares_out_the_field(request: Request, ground: Ground, divi
   positions_are_those_of_the_lines(division)
 
   // The first plot begins with nothing behind it, and the last ends with everything.
-  pins_are_kept_and_sites_avoided(ground, order, ground.end_pins(), positions, 0)
-  pins_are_kept_and_sites_avoided(ground, order, ground.end_pins(), positions, count)
+  pins_are_kept_and_sites_avoided(ground, order, ground.end_pins_spec(), positions, 0)
+  pins_are_kept_and_sites_avoided(ground, order, ground.end_pins_spec(), positions, count)
   prove division.plots[0].from.position == ground.sweep.first
   prove division.plots[count - 1].to.position == ground.sweep.last
   prove division.plots[0].from.area_behind.top() == 0
@@ -94,7 +94,7 @@ proof fn a_fence_is_aimed_at_its_exact_place(
 ) {
   require request.sites.all.is_empty() and is_ground_for(request, ground)
   require is_laid_out(request, ground.sweep, division) and 0 < fence < division.plots.size
-  claim if ground.aim_of(order_of(request, division), ground.end_pins(), fence) is some(aim) {
+  claim if ground.aim_of(order_of(request, division), ground.end_pins_spec(), fence) is some(aim) {
     are_near_for(
       placed(request.shares, division.plots[..fence]),
       request.field.area,
@@ -119,7 +119,7 @@ proof fn a_candidate_has_its_fences_near(request: Request, ground: Ground, divis
     and is_tried_on(ground, request, division)
   claim has_fences_near_their_exact_places(request, division)
 
-  (order, plots, pins) = (order_of(request, division), division.plots, ground.end_pins())
+  (order, plots, pins) = (order_of(request, division), division.plots, ground.end_pins_spec())
   every_share_is_placed(request, ground.sweep, division)
   without_sites_nothing_is_pinned(ground, order, positions_of(division))
   prove division.direction() == ground.sweep.direction
@@ -141,7 +141,7 @@ proof fn a_candidate_has_its_fences_near(request: Request, ground: Ground, divis
 
 spec fn leaves_alone(site: Site, clearance: Fraction, division: Division, fence: Int) -> Bool {
   0 < fence < division.plots.size
-    and not site.bars(
+    and not site.bars_spec(
       division.plots[fence - 1].to.position,
       division.plots[..fence].map(plot => plot.share),
       clearance,
@@ -164,9 +164,15 @@ proof fn a_candidates_fence_is_unbarred(
   behind = placed(request.shares, plots)
   positions_are_those_of_the_lines(division)
   the_group_is_behind_the_fence(request, ground.sweep, division, fence)
-  pins_are_kept_and_sites_avoided(ground, order, ground.end_pins(), positions_of(division), fence)
+  pins_are_kept_and_sites_avoided(
+    ground,
+    order,
+    ground.end_pins_spec(),
+    positions_of(division),
+    fence,
+  )
   prove division.direction() == ground.sweep.direction
-  prove not ground.obstacles.is_barred(division.plots[fence - 1].to.position, behind)
+  prove not ground.obstacles.is_barred_spec(division.plots[fence - 1].to.position, behind)
   prove every plot in plots { behind.has(plot.share) }
   prove site.is_kept_by(behind) == site.is_kept_by(plots.map(plot => plot.share))
 }
@@ -265,14 +271,14 @@ proof fn one_of_two_candidates_comes_first(request: Request, one: Division, othe
     pins_are_kept_and_sites_avoided(
       ground,
       order_of(request, one),
-      ground.end_pins(),
+      ground.end_pins_spec(),
       positions_of(one),
       0,
     )
     pins_are_kept_and_sites_avoided(
       ground,
       order_of(request, other),
-      ground.end_pins(),
+      ground.end_pins_spec(),
       positions_of(other),
       0,
     )

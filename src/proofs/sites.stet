@@ -58,7 +58,7 @@ proof fn a_band_fits_its_site(
   }
 }
 
-spec fn Band.is_barring(self, position: Integer, behind: [Share]) -> Bool {
+spec fn Band.bars_spec(self, position: Integer, behind: [Share]) -> Bool {
   is_kept = any share in behind { @keeper == share.grower }
   if position.value() <= @before.value() { return is_kept }
   position.value() < @after.value() or (@keeper is not none and not is_kept)
@@ -66,7 +66,7 @@ spec fn Band.is_barring(self, position: Integer, behind: [Share]) -> Bool {
 
 proof fn the_bands_bar_as_the_sites_do(obstacles: Obstacles, behind: [Share]) {
   claim every position: Integer {
-    obstacles.is_barred(position, behind)
-      == any band in obstacles.bands { band.is_barring(position, behind) }
+    obstacles.is_barred_spec(position, behind)
+      == any band in obstacles.bands { band.bars_spec(position, behind) }
   }
 }
