@@ -231,7 +231,7 @@ Rounding:
   than 0.01 from the exact one. If their nearest hundredths add up, those are what's used.
 
 src/promises.stet says what the winner has to be, src/fairness.stet and src/precedence.stet how two
-divisions are compared, src/candidates.stet and src/steps.stet which have to be tried, and
+divisions are compared, src/candidates.stet and src/aiming_spec.stet which have to be tried, and
 src/rounding.stet how figures are rounded.
 
 **Checked on every run**

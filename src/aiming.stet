@@ -14,7 +14,7 @@ import ./group {
 import ./sites { Obstacles, Sites }
 import ./sweep { Sweep }
 
-part steps, proofs/aiming
+part aiming_spec, proofs/aiming
 
 // A line that stays where it is, and the shares on its lower side.
 data Pin { position: Integer, behind: Group }
@@ -180,7 +180,8 @@ fn Ground.aim(self, run: Run, behind: Group) -> Aim {
   Aim { stops, detours: @obstacles.nearest_around(near[0], shares) }
 }
 
-pub type Step =
+// What the search does next, for one order of the shares and one set of pins.
+pub type Action =
   | no_land                                   // Somebody would get an area of zero or less.
   | combine(stops: List<List<Integer>>)       // Each line may stand at any of its stops.
   | pin(fence: Size, detours: List<Integer>)  // This is the first fence that has no stops.
@@ -203,7 +204,7 @@ pub type Aimer {
 pub fn Aimer.new(take ground: Ground) -> Aimer { Aimer { ground } }
 
 // Aims the unpinned fences, and says what has to be done next.
-pub fn Aimer.next_step(edit self, order: [Int], pins: [Integer?]) -> Step {
+pub fn Aimer.next_action(edit self, order: [Int], pins: [Integer?]) -> Action {
   proved require fit_each_other(order, pins)
   claim @ground == old @ground and @ground.calls_for(order, pins, result)
 

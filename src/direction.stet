@@ -6,16 +6,18 @@ import ./fraction { Fraction, divide_down }
 // The line at position k is `normal.x * x + normal.y * y = k`. The normal's parts have no common
 // factor, so the lines at whole positions are just those that pass through a whole point. It points
 // east, or else due north, so a direction equals its opposite and its multiples.
+//
+// A step is a fence's move from one whole position to the next.
 pub type Direction { pub readonly normal: Point }
 
 pub Direction is Equal
 
-// Returns none for a step that goes nowhere.
-pub fn Direction.along(step: Point) -> Direction? {
-  common = step.x.magnitude.gcd(step.y.magnitude).to_integer()
+// Returns none for a vector that goes nowhere.
+pub fn Direction.along(vector: Point) -> Direction? {
+  common = vector.x.magnitude.gcd(vector.y.magnitude).to_integer()
   if common.is_zero() { return none }
 
-  (x, y) = (divide_down(step.y, common), divide_down(step.x, common).neg())
+  (x, y) = (divide_down(vector.y, common), divide_down(vector.x, common).neg())
   is_backwards = x.sign() < 0 or (x.is_zero() and y.sign() < 0)
   Direction { normal: if is_backwards { Point { x: x.neg(), y: y.neg() } } else { Point { x, y } } }
 }

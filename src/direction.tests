@@ -16,8 +16,8 @@ test "upright lines are numbered by x, and level ones by y" {
   expect Direction.along(Point.of(4, 6))?.normal == Point.of(3, -2)
 }
 
-test "turning back gives the same point" (step: (i8, i8), x: i32, y: i32) {
-  direction = Direction.along(Point.of(step.0, step.1)) else return
+test "turning back gives the same point" (vector: (i8, i8), x: i32, y: i32) {
+  direction = Direction.along(Point.of(vector.0, vector.1)) else return
   turned = direction.turn(Point.of(x, y))
   spot = direction.turn_back(turned.x, Fraction.whole(turned.y))
   expect "{spot.x} {spot.y}" == "{x} {y}"

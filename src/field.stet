@@ -2,7 +2,7 @@
 import big { Integer }
 import ./fraction { Fraction }
 
-// A point with whole coordinates, or the step from one such point to another.
+// A point with whole coordinates, or the vector from one such point to another.
 pub data Point { x: Integer, y: Integer }
 
 pub fn Point.of(x: Int, y: Int) -> Point {
@@ -17,7 +17,7 @@ pub fn Point.cross(self, other: Point) -> Integer { @x.mul(other.y).sub(@y.mul(o
 
 pub data Edge { from: Point, to: Point, is_road: Bool }
 
-pub fn Edge.step(self) -> Point { @to.minus(@from) }
+pub fn Edge.vector(self) -> Point { @to.minus(@from) }
 
 // The edges run anticlockwise, so the land is on the left of each.
 pub type Field { pub readonly edges: List<Edge>, pub readonly area: Fraction } where area.sign() > 0
@@ -142,7 +142,7 @@ fn in_order(a: Integer, b: Integer) -> (Integer, Integer) {
 }
 
 fn doubles_back(one: Edge, next: Edge) -> Bool {
-  one.step().cross(next.step()).is_zero() and one.step().dot(next.step()).sign() < 0
+  one.vector().cross(next.vector()).is_zero() and one.vector().dot(next.vector()).sign() < 0
 }
 
 // Whether `edge` touches or crosses the endless line through `line`.
@@ -150,4 +150,4 @@ fn reaches_line(edge: Edge, line: Edge) -> Bool {
   side_of(edge.from, line) * side_of(edge.to, line) <= 0
 }
 
-fn side_of(point: Point, line: Edge) -> Int { line.step().cross(point.minus(line.from)).sign() }
+fn side_of(point: Point, line: Edge) -> Int { line.vector().cross(point.minus(line.from)).sign() }

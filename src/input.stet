@@ -96,8 +96,8 @@ fn Draft.add_corner(edit self, name: Str, take corner: Point) {
   @corners.push(corner)
 }
 
-fn Draft.add_direction(edit self, step: Point) {
-  direction = Direction.along(step) else fail @mistake("0 0 isn't a direction")
+fn Draft.add_direction(edit self, vector: Point) {
+  direction = Direction.along(vector) else fail @mistake("0 0 isn't a direction")
   @directions.push_unique(direction)
 }
 

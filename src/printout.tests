@@ -50,7 +50,7 @@ fn coefficient(digits: Str) -> Int {
   if digits.is_empty() { 1 } else { digits.to_int() else panic("`{digits}` isn't a coefficient") }
 }
 
-// The step east and north that a word such as "south-west" stands for.
+// The vector east and north that a word such as "south-west" stands for.
 fn compass(word: Str) -> (Int, Int) {
   (word.count("east") - word.count("west"), word.count("north") - word.count("south"))
 }

@@ -64,13 +64,13 @@ pub fn hundredths_of_parts(parts: [Fraction]) -> List<Integer> {
     invariant every i, part in parts { is_close(rounded[i].value(), part) }
     invariant if sum(nearest) == target.value() { rounded == nearest }
 
-    step = excess.sign()
-    errors = List.filled_by(parts.size, i => overshoot(rounded[i], parts[i], step))
-    proof one_overshoots(rounded, parts, all, target.value(), step)
+    side = excess.sign()
+    errors = List.filled_by(parts.size, i => overshoot(rounded[i], parts[i], side))
+    proof one_overshoots(rounded, parts, all, target.value(), side)
     at = first_largest(errors)
     prove errors[at].top() > 0
-    rounded[at] = rounded[at].sub_int(step)
-    excess = excess.sub_int(step)
+    rounded[at] = rounded[at].sub_int(side)
+    excess = excess.sub_int(side)
   }
 
   prove every whole: Fraction {

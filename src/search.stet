@@ -2,7 +2,7 @@
 // position that's at most one step from its aim, or else pinned on either side of what bars it.
 import big { Integer }
 import ./aiming {
-  Aimer, Ground, Step, a_pin_leads_on, are_near_for, fit_each_other, is_rising,
+  Action, Aimer, Ground, a_pin_leads_on, are_near_for, fit_each_other, is_rising,
   is_some_of_the_field, pins_are_kept_and_sites_avoided, without_sites_an_aim_is_exact,
   without_sites_nothing_is_pinned,
 }
@@ -128,8 +128,8 @@ fn Search.try_pins(edit self, order: [Int], pins: [Integer?], edit contest: Cont
   claim covers_pins(@request, @aimer.ground, order, pins, old contest.tried, contest.tried)
 
   spec (request, ground, before) = (@request, @aimer.ground, contest.tried)
-  step = @aimer.next_step(order, pins)
-  match step {
+  action = @aimer.next_action(order, pins)
+  match action {
     :no_land => {
       contest.reject(:no_land)
       proof no_land_leads_nowhere(request, ground, order, pins, before)
@@ -139,7 +139,7 @@ fn Search.try_pins(edit self, order: [Int], pins: [Integer?], edit contest: Cont
       var chosen = List<Frozen<Plot>>()
       choices = @choices_for(order, stops)
       try_plots(proof_only(plan), choices, 0, edit chosen, edit contest)
-      proof the_combinations_cover_the_pins(plan, ground, pins, step, before, contest.tried)
+      proof the_combinations_cover_the_pins(plan, ground, pins, action, before, contest.tried)
     }
     :pin(fence, detours) => {
       if detours.is_empty() { contest.reject(:no_room) }
@@ -161,12 +161,12 @@ fn Search.try_pins(edit self, order: [Int], pins: [Integer?], edit contest: Cont
         pinned[fence] = position
         @try_pins(order, pinned, edit contest)
         proof one_more_detour(
-          request, ground, order, pins, step, fence, detours, at, before, earlier, contest.tried,
+          request, ground, order, pins, action, fence, detours, at, before, earlier, contest.tried,
         )
       }
 
       proof no_other_detour(
-        request, ground, order, pins, step, fence, detours, before, contest.tried,
+        request, ground, order, pins, action, fence, detours, before, contest.tried,
       )
     }
   }

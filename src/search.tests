@@ -5,13 +5,13 @@ import ./sites { Site }
 
 fn request_of(
   take field: Field,
-  steps: [(Int, Int)],
+  vectors: [(Int, Int)],
   weights: [Int],
   frontage: Int = 0,
 ) -> Request {
   Request {
     field,
-    directions: steps.map(((x, y)) => direction_of(x, y)),
+    directions: vectors.map(((x, y)) => direction_of(x, y)),
     shares: shares_of(weights),
     least_frontage: Fraction.of(frontage),
   }
@@ -45,8 +45,8 @@ test "another direction wins when the first cuts a share in two" {
 
 test "a tie goes to the first direction, then to the first share, then to the lowest position" {
   field = field_of([(0, 0), (5, 0), (5, 5), (0, 5)], [0, 1, 2, 3])
-  for steps in [[(0, 1), (1, 0)], [(1, 0), (0, 1)]] {
-    request = request_of(field, steps, [1, 1])
+  for vectors in [[(0, 1), (1, 0)], [(1, 0), (0, 1)]] {
+    request = request_of(field, vectors, [1, 1])
     expect layout(request) == "0..2 1..5"
     expect divide(request).winner.map(best => best.plots[0].to.direction) == request.directions[0]
   }
@@ -112,7 +112,7 @@ fn amounts(request: Request) -> List<Text>? {
 
 // Returns whether the field could be divided.
 fn check_other_orders(seed: u64, share_count: Int) -> Bool {
-  var rng = random.new(seed), steps: List<(Int, Int)> = [(0, 1), (1, 0), (1, 1)]
+  var rng = random.new(seed), vectors: List<(Int, Int)> = [(0, 1), (1, 0), (1, 1)]
   field = if rng.below(3) > 0 {
     random_terraces(edit rng)
   } else {
@@ -120,11 +120,11 @@ fn check_other_orders(seed: u64, share_count: Int) -> Bool {
   }
 
   var weights = List.filled_by(share_count, _ => 1 + rng.below(3))
-  expected = amounts(request_of(field, steps, weights))
+  expected = amounts(request_of(field, vectors, weights))
   for _ in 0..3 {
-    rng.shuffle(edit steps)
+    rng.shuffle(edit vectors)
     rng.shuffle(edit weights)
-    expect amounts(request_of(field, steps, weights)) == expected
+    expect amounts(request_of(field, vectors, weights)) == expected
   }
 
   expected is not none

@@ -23,11 +23,11 @@ fn Span.new(edge: Edge, direction: Direction) -> Span {
 
   (from, to) = (direction.turn(edge.from), direction.turn(edge.to))
   proof turned_trapezoid(edge, direction, from, to)
-  step = to.minus(from)
-  is_forward = step.x.sign() > 0 or (step.x.is_zero() and step.y.sign() > 0)
+  vector = to.minus(from)
+  is_forward = vector.x.sign() > 0 or (vector.x.is_zero() and vector.y.sign() > 0)
   (low, high) = if is_forward { (from, to) } else { (to, from) }
-  road_squared = if edge.is_road { some(edge.step().dot(edge.step())) } else { none }
-  Span { low, high, is_forward, road_squared, trapezoid: from.y.add(to.y).mul(step.x).neg() }
+  road_squared = if edge.is_road { some(edge.vector().dot(edge.vector())) } else { none }
+  Span { low, high, is_forward, road_squared, trapezoid: from.y.add(to.y).mul(vector.x).neg() }
 }
 
 fn Span.width(self) -> Integer { @high.x.sub(@low.x) }

@@ -274,7 +274,7 @@ proof fn one_more_detour(
   ground: Ground,
   order: [Int],
   pins: [Integer?],
-  step: Step,
+  action: Action,
   fence: Size,
   detours: List<Integer>,
   at: Int,
@@ -282,8 +282,8 @@ proof fn one_more_detour(
   earlier: [Division],
   now: [Division],
 ) {
-  require step == :pin(fence, detours)
-    and ground.calls_for(order, pins, step)
+  require action == :pin(fence, detours)
+    and ground.calls_for(order, pins, action)
     and 0 <= at < detours.size
   require covers_detours(request, ground, order, pins, fence, detours[..at], before, earlier)
   require covers_pins(request, ground, order, pins.with_item_at(fence, detours[at]), earlier, now)
@@ -313,13 +313,13 @@ proof fn no_other_detour(
   ground: Ground,
   order: [Int],
   pins: [Integer?],
-  step: Step,
+  action: Action,
   fence: Size,
   detours: List<Integer>,
   before: [Division],
   now: [Division],
 ) {
-  require step == :pin(fence, detours) and ground.calls_for(order, pins, step)
+  require action == :pin(fence, detours) and ground.calls_for(order, pins, action)
   require covers_detours(request, ground, order, pins, fence, detours, before, now)
   claim covers_pins(request, ground, order, pins, before, now)
 
@@ -332,14 +332,14 @@ proof fn the_combinations_cover_the_pins(
   plan: Plan,
   ground: Ground,
   pins: [Integer?],
-  step: Step,
+  action: Action,
   before: [Division],
   now: [Division],
 ) {
   require plan.sweep == ground.sweep and is_order_for(plan.request, plan.order)
-  require step is :combine(stops)
+  require action is :combine(stops)
     and stops == plan.stops
-    and ground.calls_for(plan.order, pins, step)
+    and ground.calls_for(plan.order, pins, action)
   require plan.covers([], before, now)
   claim covers_pins(plan.request, ground, plan.order, pins, before, now)
 

@@ -98,8 +98,8 @@ pub spec fn Ground.aim_of(self, order: [Int], pins: [Integer?], fence: Int) -> A
   none
 }
 
-pub spec fn Ground.calls_for(self, order: [Int], pins: [Integer?], step: Step) -> Bool {
-  match step {
+pub spec fn Ground.calls_for(self, order: [Int], pins: [Integer?], action: Action) -> Bool {
+  match action {
     :no_land => not @every_run_has_land_spec(order, pins)
     :combine(stops) => @every_run_has_land_spec(order, pins)
       and @first_without_stops(order, pins) is none
