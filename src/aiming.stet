@@ -141,12 +141,16 @@ fn Ground.target(self, run: Run, behind: Group) -> Fraction {
   area
 }
 
+// Where to try one unpinned fence in the run, with the shares `behind` on its lower side. It's
+// aimed at the place that has the target area behind it.
 fn Ground.aim(self, run: Run, behind: Group) -> Aim {
+  // No position comes twice, and none is barred.
   claim is_rising(result.stops) and is_rising(result.detours)
   claim every position in result.stops + result.detours {
     not @obstacles.is_barred_spec(position, members_spec(behind, @shares))
   }
 
+  // The stops are just the unbarred positions up to one step from that place.
   claim if @target(run, behind) returns area and @sweep.positions_near(area) returns near {
     every position: Integer {
       result.stops.has(position)
@@ -155,6 +159,7 @@ fn Ground.aim(self, run: Run, behind: Group) -> Aim {
     }
   }
 
+  // There are only detours if there's no stop, and they're the nearest unbarred positions.
   claim if @target(run, behind) returns area and @sweep.positions_near(area) returns near {
     every position: Integer {
       result.detours.has(position)
@@ -164,6 +169,7 @@ fn Ground.aim(self, run: Run, behind: Group) -> Aim {
     }
   }
 
+  // Without sites no fence is pinned, and the stops lie around the fence's exact place.
   claim if @obstacles.sites.all.is_empty() { result.detours.is_empty() }
   claim if @obstacles.sites.all.is_empty()
       and @is_whole(run)

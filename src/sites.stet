@@ -102,9 +102,16 @@ fn Band.new(site: Site, direction: Direction, margin: Integer) -> Band {
 fn margin_for(clearance: Fraction, direction: Direction) -> Integer {
   claim is_margin(result.value(), clearance, direction)
 
+  // This is the square of the clearance, counted in steps. Even with none, a fence has to miss the
+  // point.
   square = clearance.mul(clearance).times(direction.area_scale())
   if square.sign() == 0 { return Integer.from_int(1) }
-  square_root(divide_down(square.numerator.sub_int(1), square.denominator)).add_int(1)
+
+  // The root has to be rounded up, but `square_root` rounds down. So this finds the most steps that
+  // are still too near, and goes one further. Their square is strictly below `square`, so it's at
+  // most (numerator - 1) / denominator. That lets a fence stand at exactly the clearance.
+  too_near = square_root(divide_down(square.numerator.sub_int(1), square.denominator))
+  too_near.add_int(1)
 }
 
 // In all of these, `behind` has the shares on the fence's lower side.
