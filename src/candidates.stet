@@ -1,4 +1,4 @@
-// Which divisions the search has to try, in terms for its claims. Nothing here runs.
+// Which divisions the search has to enter, in terms for its claims. Nothing here runs.
 part of search
 
 // The division runs across the field in a listed direction, and has a plot for each share. Its
@@ -7,7 +7,7 @@ pub spec fn is_candidate(request: Request, division: Division) -> Bool {
   direction = division.direction()
   request.directions.has(direction)
     and Ground(request.field, request.shares, request.sites, direction) returns _
-    and is_tried_on(
+    and is_candidate_on(
       Ground(request.field, request.shares, request.sites, direction),
       request,
       division,
@@ -19,7 +19,7 @@ pub spec fn is_ground_for(request: Request, ground: Ground) -> Bool {
     and Ground(request.field, request.shares, request.sites, ground.sweep.direction) == ground
 }
 
-spec fn is_tried_on(ground: Ground, request: Request, division: Division) -> Bool {
+spec fn is_candidate_on(ground: Ground, request: Request, division: Division) -> Bool {
   is_laid_out(request, ground.sweep, division)
     and ground.leads_to(order_of(request, division), ground.end_pins_spec(), positions_of(division))
 }

@@ -1,8 +1,18 @@
-// Picks the winner among the divisions that are tried.
-import ./division { Division, Rejection, is_valid, the_worst_counts_first }
+// Picks the winner among the divisions that are tried, and counts them. Each is either entered,
+// with all of its fences placed, or given up before that.
+import ./division { BrokenRule, Division, is_valid, the_worst_counts_first }
 import ./fairness { does_better, doing_better_carries_over, is_as_fair, is_fairer }
 import ./fraction { Fraction, at_most }
 import ./precedence { Listing, comes_before, coming_before_carries_over }
+
+// Why a division that was tried isn't valid. One that's given up has `no_land` or `no_room`.
+pub type Rejection = no_land | in_pieces | no_access | no_room
+
+table rejection_for(rule: BrokenRule) -> Rejection {
+  :no_land   => :no_land
+  :in_pieces => :in_pieces
+  :no_access => :no_access
+}
 
 pub type Contest {
   pub readonly listing: Listing,
@@ -10,14 +20,14 @@ pub type Contest {
   pub readonly valid_count: Size = 0,
   record: List<Fraction> = [],  // The winner's shortages, from the worst down.
   rejections: Map<Rejection, Int> = Map(),
-  pub readonly tried: ProofOnly<List<Division>> = proof_only([]),
+  pub readonly entered: ProofOnly<List<Division>> = proof_only([]),
 }
-  // The winner is a valid division that was tried.
-  claim if @winner is some(best) { is_valid(best) and @tried.has(best) }
+  // The winner is a valid division that was entered.
+  claim if @winner is some(best) { is_valid(best) and @entered.has(best) }
   claim @record == if @winner is some(best) { best.shortages() } else { [] }
 
-  // If any valid division was tried there's a winner, and its worst shortage is no larger.
-  claim every division in @tried {
+  // If any valid division was entered there's a winner, and its worst shortage is no larger.
+  claim every division in @entered {
     if is_valid(division) {
       @winner is some(best) and at_most(best.worst(), division.worst())
     }
@@ -25,21 +35,21 @@ pub type Contest {
 
   // The winner does better at the first place where their shortages differ, if there is one.
   claim if @winner is some(best) {
-    every division in @tried {
+    every division in @entered {
       if is_valid(division) { is_as_fair(best.shortages(), division.shortages()) }
     }
   }
 
   // A tie goes by the listing: every valid division that comes before the winner is strictly worse.
   claim if @winner is some(best) {
-    every division in @tried {
+    every division in @entered {
       if is_valid(division) and comes_before(@listing, division, best) {
         does_better(best.shortages(), division.shortages())
       }
     }
   }
 
-  claim @valid_count == @tried.count(division => is_valid(division))
+  claim @valid_count == @entered.count(division => is_valid(division))
 
 spec fn holds_off(listing: Listing, best: Division, rival: Division) -> Bool {
   does_better(best.shortages(), rival.shortages())
@@ -49,11 +59,11 @@ spec fn holds_off(listing: Listing, best: Division, rival: Division) -> Bool {
 pub fn Contest.new(take listing: Listing) -> Contest { Contest { listing } }
 
 pub fn Contest.enter(edit self, take division: Division) {
-  claim @tried == old @tried + [old division] and @listing == old @listing
+  claim @entered == old @entered + [old division] and @listing == old @listing
 
-  @tried = proof_only(@tried + [division])
-  if division.rejection() is some(reason) {
-    @rejections.increment(reason)
+  @entered = proof_only(@entered + [division])
+  if division.broken_rule() is some(rule) {
+    @rejections.increment(rejection_for(rule))
     return
   }
 
@@ -70,7 +80,7 @@ pub fn Contest.enter(edit self, take division: Division) {
     if not @listing.puts_first(division, best) or is_fairer(@record, shortages) { return }
   }
 
-  prove every earlier in old @tried {
+  prove every earlier in old @entered {
     if is_valid(earlier) {
       holds_off(@listing, division, earlier) and at_most(division.worst(), earlier.worst())
     }
@@ -89,10 +99,15 @@ pub fn Contest.enter(edit self, take division: Division) {
 }
 
 // Counts one division that was given up before all of its fences were placed.
-pub fn Contest.reject(edit self, reason: Rejection) {
-  claim @tried == old @tried and @listing == old @listing
+pub fn Contest.give_up(edit self, reason: Rejection) {
+  claim @entered == old @entered and @listing == old @listing
 
   @rejections.increment(reason)
 }
 
 pub fn Contest.rejected_count(self, reason: Rejection) -> Int { @rejections.get(reason) else 0 }
+
+// This is the number that's printed. Unlike `entered`, it includes those that were given up.
+pub fn Contest.tried_count(self) -> Int {
+  @valid_count + Rejection.all.sum(reason => @rejected_count(reason))
+}

@@ -34,17 +34,17 @@ test "a fairer division that's rejected doesn't win" {
   expect Rejection.all.map(reason => contest.rejected_count(reason)) == [1, 0, 2, 0]
 }
 
-test "the lower of two equals wins, whichever is tried first" {
+test "the lower of two equals wins, whichever is entered first" {
   rectangle = [(0, 0), (6, 0), (6, 1), (0, 1)]
   expect contest_of(rectangle, [2, 4]).has_fence_at(2)
   expect contest_of(rectangle, [4, 2]).has_fence_at(2)
 }
 
 // Its three growers are each due 60, and a step of a fence moves 10.
-fn fences_chosen(tried: [(Int, Int)]) -> Text? {
+fn fences_chosen(entered: [(Int, Int)]) -> Text? {
   field = field_of([(0, 0), (18, 0), (18, 10), (0, 10)], [0])
   var contest = contest_among(3)
-  for (first, second) in tried {
+  for (first, second) in entered {
     contest.enter(division_of(field, direction_of(0, 1), [0, first, second, 18]))
   }
 

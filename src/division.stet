@@ -175,14 +175,14 @@ pub spec fn is_valid(division: Division) -> Bool {
   }
 }
 
-pub type Rejection = no_land | in_pieces | no_access | no_room
+pub type BrokenRule = no_land | in_pieces | no_access
 
 // Returns the first rule that the division breaks.
 //
 // The field has no holes, so each stretch of fence cuts one piece of it in two. Each fence has at
 // least one stretch, and each plot at least one piece. So every plot is in one piece just when no
 // fence has a second stretch.
-pub fn Division.rejection(self) -> Rejection? {
+pub fn Division.broken_rule(self) -> BrokenRule? {
   claim (result is none) == is_valid(self)
 
   if @plots.any(plot => plot.area.sign() <= 0) { return :no_land }

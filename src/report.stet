@@ -1,9 +1,9 @@
 // Puts the result into words.
 import big { Integer }
 import unicode
-import ./contest { Contest }
+import ./contest { Contest, Rejection }
 import ./direction { Direction, Spot }
-import ./division { Division, Plot, Rejection }
+import ./division { Division, Plot }
 import ./fraction { Fraction }
 import ./length { Length }
 import ./rounding
@@ -61,16 +61,16 @@ pub fn refusal(contest: Contest, share_count: Size) -> Text {
 
 // Says how many divisions were tried, and what became of them.
 pub fn tally(contest: Contest) -> Text {
-  var lines = "", tried = contest.valid_count
+  var text = "Tried {contest.tried_count().with_noun("division", "divisions")}:\n"
+  text.add("  {contest.valid_count.with_commas()} valid\n")
   for reason in Rejection.all {
     count = contest.rejected_count(reason)
-    tried += count
     if count > 0 {
-      lines.add("  {count.with_commas()} rejected because {explanation(reason)}\n")
+      text.add("  {count.with_commas()} rejected because {explanation(reason)}\n")
     }
   }
 
-  "Tried {tried.with_noun("division", "divisions")}:\n  {contest.valid_count.with_commas()} valid\n{lines}"
+  text
 }
 
 table explanation(reason: Rejection) -> Str {

@@ -43,9 +43,9 @@ pub data Request {
   }
 
 pub fn divide(request: Request) -> Contest {
-  // It tries every candidate and nothing else, once each.
+  // It enters every candidate and nothing else, once each.
   claim every division: Division {
-    result.tried.count_of(division) == if is_candidate(request, division) { 1 } else { 0 }
+    result.entered.count_of(division) == if is_candidate(request, division) { 1 } else { 0 }
   }
 
   claim if result.winner is some(best) { keeps_the_promises(request, best) }
@@ -64,15 +64,15 @@ pub fn divide(request: Request) -> Contest {
   var contest = Contest(Listing { directions: request.directions, shares: request.shares })
   for at, direction in request.directions {
     invariant contest.listing == listing_of(request)
-      and covers_directions(request, contest.tried, at)
+      and covers_directions(request, contest.entered, at)
 
-    spec earlier = contest.tried
+    spec earlier = contest.entered
     var search = Search(request, direction)
     search.try_orders([], edit contest)
-    proof one_more_direction(request, search.aimer.ground, at, earlier, contest.tried)
+    proof one_more_direction(request, search.aimer.ground, at, earlier, contest.entered)
   }
 
-  proof just_the_candidates_were_tried(request, contest.tried)
+  proof just_the_candidates_were_entered(request, contest.entered)
   proof if contest.winner is some(best) { a_valid_candidate_keeps_the_promises(request, best) }
   proof the_winner_beats_the_rest(request, contest)
   proof the_winner_spares_whom_it_can(contest)
@@ -98,40 +98,40 @@ fn Search.new(request: Request, direction: Direction) -> Search {
 fn Search.try_orders(edit self, start: [Int], edit contest: Contest) {
   proved require has_each_once(start, @request.shares.size)
   claim @is_like(old self) and contest.listing == old contest.listing
-  claim covers_orders(@request, @aimer.ground, start, old contest.tried, contest.tried)
+  claim covers_orders(@request, @aimer.ground, start, old contest.entered, contest.entered)
 
-  spec (request, ground, before) = (@request, @aimer.ground, contest.tried)
+  spec (request, ground, before) = (@request, @aimer.ground, contest.entered)
   count = @surveyor.shares.size
   proof there_are_only_so_many(start, count)
   if start.size == count {
     @try_pins(start, @aimer.ground.end_pins(), edit contest)
-    proof a_whole_order_covers_itself(request, ground, start, before, contest.tried)
+    proof a_whole_order_covers_itself(request, ground, start, before, contest.entered)
     return
   }
 
   for share in 0..count {
     // Every order that goes on with an earlier share has been tried, and no other.
-    invariant covers_shares(request, ground, start, share, before, contest.tried)
+    invariant covers_shares(request, ground, start, share, before, contest.entered)
 
-    spec earlier = contest.tried
+    spec earlier = contest.entered
     if not start.has(share) { @try_orders(start + [share], edit contest) }
-    proof one_more_share(request, ground, start, share, before, earlier, contest.tried)
+    proof one_more_share(request, ground, start, share, before, earlier, contest.entered)
   }
 
-  proof no_other_share(request, ground, start, before, contest.tried)
+  proof no_other_share(request, ground, start, before, contest.entered)
 }
 
 // Tries all that these pins lead to.
 fn Search.try_pins(edit self, order: [Int], pins: [Integer?], edit contest: Contest) {
   proved require is_order_for(@request, order) and fit_each_other(order, pins)
   claim @is_like(old self) and contest.listing == old contest.listing
-  claim covers_pins(@request, @aimer.ground, order, pins, old contest.tried, contest.tried)
+  claim covers_pins(@request, @aimer.ground, order, pins, old contest.entered, contest.entered)
 
-  spec (request, ground, before) = (@request, @aimer.ground, contest.tried)
+  spec (request, ground, before) = (@request, @aimer.ground, contest.entered)
   action = @aimer.next_action(order, pins)
   match action {
     :no_land => {
-      contest.reject(:no_land)
+      contest.give_up(:no_land)
       proof no_land_leads_nowhere(request, ground, order, pins, before)
     }
     :combine(stops) => {
@@ -139,10 +139,10 @@ fn Search.try_pins(edit self, order: [Int], pins: [Integer?], edit contest: Cont
       var chosen = List<Frozen<Plot>>()
       choices = @choices_for(order, stops)
       try_plots(proof_only(plan), choices, 0, edit chosen, edit contest)
-      proof the_combinations_cover_the_pins(plan, ground, pins, action, before, contest.tried)
+      proof the_combinations_cover_the_pins(plan, ground, pins, action, before, contest.entered)
     }
     :pin(fence, detours) => {
-      if detours.is_empty() { contest.reject(:no_room) }
+      if detours.is_empty() { contest.give_up(:no_room) }
       for at, position in detours {
         // All that has the fence at an earlier detour has been tried, and nothing else.
         invariant covers_detours(
@@ -153,20 +153,21 @@ fn Search.try_pins(edit self, order: [Int], pins: [Integer?], edit contest: Cont
           fence,
           detours[..at],
           before,
-          contest.tried,
+          contest.entered,
         )
 
-        spec earlier = contest.tried
+        spec earlier = contest.entered
         var pinned = copy pins
         pinned[fence] = position
         @try_pins(order, pinned, edit contest)
         proof one_more_detour(
-          request, ground, order, pins, action, fence, detours, at, before, earlier, contest.tried,
+          request, ground, order, pins, action, fence, detours, at, before, earlier,
+          contest.entered,
         )
       }
 
       proof no_other_detour(
-        request, ground, order, pins, action, fence, detours, before, contest.tried,
+        request, ground, order, pins, action, fence, detours, before, contest.entered,
       )
     }
   }
@@ -198,9 +199,9 @@ fn try_plots(
 ) {
   proved require plan.is_met_by(choices) and plan.has_come_to(chosen, row)
   claim chosen == old chosen and contest.listing == old contest.listing
-  claim plan.covers(chosen, old contest.tried, contest.tried)
+  claim plan.covers(chosen, old contest.entered, contest.entered)
 
-  spec (start, before) = (chosen, contest.tried)
+  spec (start, before) = (chosen, contest.entered)
   if chosen.size == choices.size {
     proof a_start_fits_together(plan, chosen, row)
     division = Division(chosen)
@@ -213,15 +214,15 @@ fn try_plots(
     invariant chosen == start and contest.listing == old contest.listing
 
     // Every division whose next plot ends at an earlier stop has been entered, and no other.
-    invariant plan.covers_columns(start, column, before, contest.tried)
+    invariant plan.covers_columns(start, column, before, contest.entered)
 
-    spec earlier = contest.tried
+    spec earlier = contest.entered
     proof the_plot_may_follow(plan, choices, start, row, column)
     chosen.push(plot)
     try_plots(plan, choices, column, edit chosen, edit contest)
     _ = chosen.pop()
-    proof one_more_column(plan, start, row, column, plot, before, earlier, contest.tried)
+    proof one_more_column(plan, start, row, column, plot, before, earlier, contest.entered)
   }
 
-  proof no_other_column(plan, start, before, contest.tried)
+  proof no_other_column(plan, start, before, contest.entered)
 }

@@ -88,6 +88,7 @@ test "an order that leaves no room, or no land, is counted once" {
   contest = divide(strip_with(sites))
   expect contest.valid_count == 9 + 2
   expect (contest.rejected_count(:no_land), contest.rejected_count(:no_room)) == (1, 3)
+  expect contest.tried_count() == 9 + 2 + 1 + 3
 }
 
 // A field of upright strips with a road along its south edge. Its steps move the same few amounts

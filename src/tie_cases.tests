@@ -236,7 +236,8 @@ pub const tie_cases: List<Case> = [
 
       """,
   },
-  // The lists are the same all the way down, so the first one tried wins.
+  // The lists are the same all the way down, so the direction listed first wins, and then the
+  // share listed first and the lower position.
   Case {
     input: """
       corner A 0 0

@@ -129,10 +129,10 @@ proof fn no_column_yet(
   choices: [Choices],
   start: [Frozen<Plot>],
   row: Int,
-  tried: [Division],
+  entered: [Division],
 ) {
   require plan.is_met_by(choices) and plan.has_come_to(start, row) and start.size < choices.size
-  claim plan.covers_columns(start, 0, tried, tried)
+  claim plan.covers_columns(start, 0, entered, entered)
   claim row < choices[start.size].size
     and choices[start.size][row].size == plan.stops[start.size + 1].size
 }

@@ -52,9 +52,9 @@ proof fn positions_are_those_of_the_lines(division: Division) {
 
 // The directions
 
-spec fn covers_directions(request: Request, tried: [Division], count: Int) -> Bool {
+spec fn covers_directions(request: Request, entered: [Division], count: Int) -> Bool {
   every division: Division {
-    tried.count_of(division) == once_if(
+    entered.count_of(division) == once_if(
       is_candidate(request, division) and rank(request.directions, division.direction()) < count
     )
   }
@@ -74,7 +74,7 @@ proof fn one_more_direction(
 
   prove rank(request.directions, ground.sweep.direction) == at
   prove every division: Division {
-    is_tried_on(ground, request, division)
+    is_candidate_on(ground, request, division)
       == (is_candidate(request, division) and division.direction() == ground.sweep.direction)
   } by {
     a_division_runs_with_its_sweep(request, ground.sweep, division)
@@ -93,13 +93,13 @@ proof fn one_more_direction(
   }
 }
 
-proof fn just_the_candidates_were_tried(request: Request, tried: [Division]) {
-  require covers_directions(request, tried, request.directions.size)
+proof fn just_the_candidates_were_entered(request: Request, entered: [Division]) {
+  require covers_directions(request, entered, request.directions.size)
   claim every division: Division {
-    tried.count_of(division) == once_if(is_candidate(request, division))
+    entered.count_of(division) == once_if(is_candidate(request, division))
   }
 
-  claim every division: Division { tried.has(division) == is_candidate(request, division) }
+  claim every division: Division { entered.has(division) == is_candidate(request, division) }
 }
 
 // The orders of the shares
@@ -110,7 +110,7 @@ spec fn begins_in_order(
   start: [Int],
   division: Division,
 ) -> Bool {
-  is_tried_on(ground, request, division) and start.is_prefix_of(order_of(request, division))
+  is_candidate_on(ground, request, division) and start.is_prefix_of(order_of(request, division))
 }
 
 spec fn covers_orders(
@@ -263,10 +263,10 @@ proof fn no_land_leads_nowhere(
   ground: Ground,
   order: [Int],
   pins: [Integer?],
-  tried: [Division],
+  entered: [Division],
 ) {
   require not ground.every_run_has_land_spec(order, pins)
-  claim covers_pins(request, ground, order, pins, tried, tried)
+  claim covers_pins(request, ground, order, pins, entered, entered)
 }
 
 proof fn one_more_detour(

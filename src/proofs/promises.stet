@@ -38,7 +38,7 @@ proof fn the_group_is_behind_the_fence(
 }
 
 proof fn a_candidate_shares_out_the_field(request: Request, ground: Ground, division: Division) {
-  require is_ground_for(request, ground) and is_tried_on(ground, request, division)
+  require is_ground_for(request, ground) and is_candidate_on(ground, request, division)
   claim shares_out_the_field(request, division)
 
   (order, positions, count) =
@@ -116,7 +116,7 @@ proof fn a_fence_is_aimed_at_its_exact_place(
 proof fn a_candidate_has_its_fences_near(request: Request, ground: Ground, division: Division) {
   require request.sites.all.is_empty()
     and is_ground_for(request, ground)
-    and is_tried_on(ground, request, division)
+    and is_candidate_on(ground, request, division)
   claim has_fences_near_their_exact_places(request, division)
 
   (order, plots, pins) = (order_of(request, division), division.plots, ground.end_pins_spec())
@@ -156,7 +156,7 @@ proof fn a_candidates_fence_is_unbarred(
   site: Site,
   fence: Int,
 ) {
-  require is_ground_for(request, ground) and is_tried_on(ground, request, division)
+  require is_ground_for(request, ground) and is_candidate_on(ground, request, division)
   require request.sites.all.has(site) and 0 < fence < division.plots.size
   claim leaves_alone(site, request.sites.clearance, division, fence)
 
@@ -289,8 +289,8 @@ proof fn one_of_two_candidates_comes_first(request: Request, one: Division, othe
 // A division that comes before the winner is strictly worse, and any other loses a tie.
 proof fn the_winner_beats_the_rest(request: Request, contest: Contest) {
   require contest.listing == listing_of(request)
-  require every division in contest.tried { is_candidate(request, division) }
-  claim every division in contest.tried {
+  require every division in contest.entered { is_candidate(request, division) }
+  claim every division in contest.entered {
     if is_valid(division) {
       contest.winner is some(best) and (best == division or beats(request, best, division))
     }
@@ -301,13 +301,13 @@ proof fn the_winner_beats_the_rest(request: Request, contest: Contest) {
 
 proof fn the_winner_spares_whom_it_can(contest: Contest) {
   claim if contest.winner is some(best) {
-    every division in contest.tried {
+    every division in contest.entered {
       if is_valid(division) { spares_whom_it_can(best, division) }
     }
   }
 
   if contest.winner is some(best) {
-    prove every division in contest.tried {
+    prove every division in contest.entered {
       if is_valid(division) { spares_whom_it_can(best, division) }
     } by {
       the_fairer_leaves_nobody_needlessly_short(
@@ -318,7 +318,7 @@ proof fn the_winner_spares_whom_it_can(contest: Contest) {
   }
 }
 
-// If the same divisions are tried, in whatever order, the winners have the same amounts.
+// If the same divisions are entered, in whatever order, the winners have the same amounts.
 proof fn the_order_of_trying_changes_no_amount(one: Request, other: Request) {
   require every division: Division { is_candidate(one, division) == is_candidate(other, division) }
   claim if divide(one) returns first and divide(other) returns second {
