@@ -54,9 +54,7 @@ fn main() -> u8 {
   request = input.parse(text) catch mistake { return complain(bad_input, "{mistake}") }
 
   contest = search.divide(request)
-  best =
-    contest.winner else return answer(no_division, report.refusal(contest, request.shares.size))
   notation: report.Notation = if options.decimal { :decimal } else { :exact }
-  description = report.describe(best, request.field.area, request.sites.all, notation)
-  answer(0, description + report.tally(contest))
+  code = if contest.winner is none { no_division } else { 0 }
+  answer(code, report.write(request, contest, notation))
 }

@@ -1,24 +1,24 @@
 import ./fixtures { direction_of, division_of, field_of, triangle }
 
 test "a number is always written exactly" {
-  expect number(Fraction.of(0)) == "0"
-  expect number(Fraction.of(200, 2)) == "100"
-  expect number(Fraction.of(-5, 2)) == "-2.5"
-  expect number(Fraction.of(1, 20)) == "0.05"
-  expect number(Fraction.of(4, 6)) == "2/3 ≈ 0.67"
-  expect number(Fraction.of(-1, 8)) == "-1/8 ≈ -0.13"
-  expect number(Fraction.of(1, 1000)) == "1/1000 ≈ 0.00"
+  expect exact_figure(Fraction.of(0)) == "0"
+  expect exact_figure(Fraction.of(200, 2)) == "100"
+  expect exact_figure(Fraction.of(-5, 2)) == "-2.5"
+  expect exact_figure(Fraction.of(1, 20)) == "0.05"
+  expect exact_figure(Fraction.of(4, 6)) == "2/3 ≈ 0.67"
+  expect exact_figure(Fraction.of(-1, 8)) == "-1/8 ≈ -0.13"
+  expect exact_figure(Fraction.of(1, 1000)) == "1/1000 ≈ 0.00"
 }
 
 test "a number just below zero rounds to plain zero" {
-  expect number(Fraction.of(-1, 1000)) == "-1/1000 ≈ 0.00"
+  expect exact_figure(Fraction.of(-1, 1000)) == "-1/1000 ≈ 0.00"
 }
 
 test "a rounded number is the nearest hundredth, with a minus only if that's below zero" (
   top: i16,
   bottom: u16,
 ) {
-  rounded = number(Fraction.of(top, Int(bottom) + 1)).cut_text(" ≈ ").1 else return
+  rounded = exact_figure(Fraction.of(top, Int(bottom) + 1)).cut_text(" ≈ ").1 else return
   hundredths = rounded.replace(".", "").to_int() else panic("`{rounded}` isn't a decimal")
   expect hundredths == Int(top).mul_div(100, Int(bottom) + 1, :half_up)
   expect rounded.starts_with("-") == (hundredths < 0)
@@ -26,7 +26,7 @@ test "a rounded number is the nearest hundredth, with a minus only if that's bel
 
 test "a number reads back as the same value" (top: u32, bottom: u8) {
   value = Fraction.of(top, Int(bottom) + 1)
-  expect Fraction.parse(number(value).cut(' ').0) is some(back) and back.equals(value)
+  expect Fraction.parse(exact_figure(value).cut(' ').0) is some(back) and back.equals(value)
 }
 
 test "a plain decimal has two places, and no minus if it rounds to zero" {
@@ -38,7 +38,7 @@ test "a plain decimal has two places, and no minus if it rounds to zero" {
     (-1, 201, "0.00"),
     (1999, 200, "10.00"),
   ] {
-    expect figure(Fraction.of(top, bottom), :decimal) == expected
+    expect figure_in(:decimal, Fraction.of(top, bottom)) == expected
   }
 }
 
@@ -54,7 +54,7 @@ test "each kind of direction has its formula and its sides" {
   }
 }
 
-test "a division with a slanting fence" {
+test "a division with a slanting fence is described in full" {
   field = field_of(triangle, [0, 1])
   expect describe(division_of(field, direction_of(1, 1), [-3, 1, 6]), field.area, [], :exact) == """
     Field area: 9
