@@ -6,6 +6,7 @@ import ./division { Share }
 import ./field { Field, Flaw, Point }
 import ./fraction { Fraction }
 import ./group { Shares, max_shares, total_part }
+import ./grower_names { grower_key }
 import ./search { Request }
 import ./sites { Site, Sites }
 
@@ -110,38 +111,13 @@ fn Draft.add_share(edit self, take part: Fraction, take grower: Text) {
 
   key = grower_key(grower)
   if key.is_empty() { fail @mistake("expected `share FRACTION GROWER`") }
-  if @shares.any(share => grower_key(share.grower) == key) {
-    fail @mistake("{grower} already has a share")
-  }
+  if @share_with_key(key) is not none { fail @mistake("{grower} already has a share") }
 
   @shares.push(Share { grower, part })
 }
 
-// Names have the same key if they differ only in case, in their spaces or in invisible characters.
-fn grower_key(name: Str) -> Text {
-  visible = unicode.split_where(name, unicode.is_default_ignorable).join("")
-  with_plain_i(unicode.name_key(unicode.words(visible).join(" ")))
-}
-
-const dot_above: Char = '\u{307}'
-
-// Turkish pairs i with İ and ı with I, and a name's language isn't known, so all four are one
-// letter. In a key, I is already an i, and İ is an i with a separate dot above.
-fn with_plain_i(key: Str) -> Text {
-  var plain = "", is_on_i = false
-  for char in unicode.nfd(key).replace("ı", "i").chars {
-    if is_on_i and char == dot_above { continue }
-    is_on_i = char == 'i' or (is_on_i and goes_before_the_dot(char))
-    plain.push_char(char)
-  }
-
-  plain
-}
-
-// Unicode puts some marks, such as a hook below, between a letter and its dot above.
-fn goes_before_the_dot(char: Char) -> Bool {
-  dot_first = "{dot_above}{char}"
-  unicode.nfd(dot_first) != dot_first
+fn Draft.share_with_key(self, key: Str) -> read Share? {
+  @shares.first_where(share => grower_key(share.grower) == key)
 }
 
 fn Draft.set_frontage(edit self, take length: Fraction) {
@@ -211,7 +187,7 @@ fn Draft.sites_in(self, field: Field) -> Sites {
 // The keeper's name, as their share spells it.
 fn Draft.keeper_of(self, site: Str) -> Text? {
   keep = try @keeps.get(site)
-  share = @shares.first_where(share => grower_key(share.grower) == grower_key(keep.grower))
+  share = @share_with_key(grower_key(keep.grower))
     else fail Mistake { line: keep.line, message: "there's no grower named {keep.grower}" }
   share.grower
 }
