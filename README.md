@@ -184,9 +184,9 @@ is the fairest valid division tried, *as measured*.
 - Listing the directions in another order changes neither whether there's a winner nor its amounts.
 - Each division that aiming and pinning lead to is judged once, and no other is. A position counts
   as barred just when it is. Without sites, the fences are aimed at their exact places.
-- A figure that's rounded alone goes to the nearest hundredth. With `--decimal`, the rounded areas
-  add up to the field's rounded area, and each is less than 0.01 from the exact one. If their
-  nearest hundredths add up, those are what's used.
+- A figure that's rounded alone goes to the nearest hundredth, even the frontage on a slanting road.
+- With `--decimal`, the rounded areas add up to the field's rounded area, and each is less than 0.01
+  from the exact one. If their nearest hundredths add up, those are what's used.
 
 **These things are checked on every run.** The shares add up to 1, no direction or spelling of a
 grower's name comes twice, each keeper has a share, and the field's area is above zero. Each square
@@ -202,7 +202,8 @@ root from the big-number library is checked too.
 - The counts of tried and rejected divisions are right.
 - The input is read rightly, or refused. That includes the boundary, the directions, whether a site
   is in the field, and whether two names are one grower's.
-- The report says what was worked out, with its fractions in lowest terms.
+- The report says what was worked out. Fractions and directions are put in lowest terms by the
+  library's greatest common divisor, which is neither proved nor checked.
 - `--decimal` changes nothing but the figures, rounds the right areas the other way, and shows one
   area for an exact share.
 - A run finishes, and how soon.
